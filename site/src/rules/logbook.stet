@@ -1,0 +1,72 @@
+// The record of every stop that the washer has made. The seat is wherever the last stop was, and
+// the washer knows only what the stops showed, so the claims here bind the whole game.
+import ./drama { News, Scene, panels_per_scene }
+import ./tower { Column, Day, Minute, Room }
+
+pub type Deed = lower | linger | tap | write(News)
+
+pub fn Deed.minutes(self) -> Int {
+  match self {
+    :tap => 1
+    :lower | :linger => 2
+    :write(_) => 3
+  }
+}
+
+// `who` is a position in the week's list of occupants.
+pub data Sight { who: Size, scene: Scene }
+
+// `minute` is when the deed was finished, and `sight` is what the window showed then.
+pub data Stop { day: Day, minute: Minute, room: Room, deed: Deed, sight: Sight? }
+
+// A washer who is tapping or writing isn't following the scene.
+pub fn Stop.is_watching(self) -> Bool { @deed is :lower | :linger }
+
+fn Stop.reveals(self, news: News) -> Bool { @is_watching() and @sight?.scene == :reveal(news) }
+
+spec fn can_follow(earlier: Stop, later: Stop) -> Bool {
+  if later.day == earlier.day {
+    later.room.column == earlier.room.column
+      and later.room.floor <= earlier.room.floor
+      and later.minute >= earlier.minute + 1
+  } else {
+    Int(later.day) > Int(earlier.day)
+  }
+}
+
+pub type Logbook { pub readonly stops: List<Stop> }
+  // Within a day the seat keeps to one column and never rises, and no stop is free.
+  claim every later in 0..@stops.size {
+    every earlier in 0..later { can_follow(@stops[earlier], @stops[later]) }
+  }
+  // Whatever was written, all three panels of it had been watched first.
+  claim every i in 0..@stops.size {
+    if @stops[i].deed is :write(news) { @stops[..i].count(stop => stop.reveals(news)) >= 3 }
+  }
+
+pub fn Logbook.new() -> Logbook { Logbook { stops: [] } }
+
+pub fn Logbook.add(edit self, stop: Stop) {
+  proved require if @stops.last() is some(last) { can_follow(last, stop) }
+  proved require if stop.deed is :write(news) { @has_witnessed(news) }
+  claim @stops == old @stops + [stop]
+
+  @stops.push(stop)
+}
+
+pub fn Logbook.has_witnessed(self, news: News) -> Bool {
+  @stops.count(stop => stop.reveals(news)) >= panels_per_scene
+}
+
+// A strip that's left half read can be picked up again, on any day.
+pub fn Logbook.panels_read(self, sight: Sight) -> Int {
+  min(@stops.count(stop => stop.is_watching() and stop.sight == sight), panels_per_scene)
+}
+
+pub fn Logbook.has_tapped_for(self, who: Int) -> Bool {
+  @stops.any(stop => stop.deed == :tap and stop.sight is some(sight) and sight.who == who)
+}
+
+pub fn Logbook.column_on(self, day: Day) -> Column? {
+  @stops.first_where(stop => stop.day == day)?.room.column
+}
