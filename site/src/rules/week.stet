@@ -1,0 +1,153 @@
+// A week of descents: which moves are allowed, and what each one does.
+import ./drama { Part, Plot }
+import ./logbook { Deed, Logbook, Sight, Stop }
+import ./people { Note, Occupant, Person }
+import ./tower { Column, Day, Minute, Room, day_after, shift_minutes, top_floor }
+
+pub type Move = drop(Column) | work(Deed) | go_home
+
+pub type Week {
+  pub readonly occupants: List<Occupant>,
+  pub readonly log: Logbook = Logbook(),
+  pub readonly notes: List<Note> = [],
+  pub readonly day: Day = :monday,
+  pub readonly is_over: Bool = false,
+}
+  // The soap holds only news that the washer has witnessed, on windows where the seat stopped.
+  claim every note in @notes { @log.has_witnessed(note.news) }
+  claim every note in @notes {
+    any stop in @log.stops { was_written_at(note, stop) }
+  }
+  // Nobody acts on a note that was never written.
+  claim every occupant in @occupants { has_read_only(occupant, @notes) }
+  claim if @log.stops.last() is some(stop) { Int(stop.day) <= Int(@day) }
+
+spec fn was_written_at(note: Note, stop: Stop) -> Bool {
+  stop.deed == :write(note.news)
+    and stop.room == note.room
+    and stop.day == note.day
+    and stop.minute == note.minute
+}
+
+spec fn has_read_only(occupant: Occupant, notes: [Note]) -> Bool {
+  if occupant.reading is some(reading) { notes.has(reading.note) } else { true }
+}
+
+pub fn Week.new(people: [Person]) -> Week {
+  Week { occupants: people.map(person => Occupant(person)) }
+}
+
+// Gives the stop where the seat hangs. It's none on the roof, and once the week is over.
+pub fn Week.seat(self) -> Stop? {
+  stop = try @log.stops.last()
+  if stop.day == @day and not @is_over { stop } else { none }
+}
+
+pub fn Week.minute(self) -> Minute { @seat()?.minute else 0 }
+
+pub fn Week.allows(self, move: Move) -> Bool {
+  seat = @seat() else return move is :drop(_) and not @is_over
+  :work(deed) = move else return move == :go_home
+  if seat.minute + deed.minutes() > shift_minutes { return false }
+
+  match deed {
+    :lower => seat.room.floor > 1
+    :linger | :tap => true
+    :write(news) => @log.has_witnessed(news)
+  }
+}
+
+pub fn Week.play(edit self, move: Move) {
+  spec makes_stop = old @allows(move) and move != :go_home
+  claim if not old @allows(move) { identical(self, old self) }
+
+  // The log is never rewritten, and each deed adds just one stop to it.
+  claim @log.stops.size == (old @log).stops.size + (if makes_stop { 1 } else { 0 })
+  claim @log.stops[..(old @log).stops.size] == (old @log).stops
+
+  // That stop records what is really behind its window at that minute.
+  claim if makes_stop {
+    @seat() is some(stop) and stop.sight == sight_in(@occupants, stop.room, @day, stop.minute)
+  }
+
+  // No move swaps anyone for someone with other plans.
+  claim @occupants.size == (old @occupants).size
+  claim every i in 0..@occupants.size { @occupants[i].person == (old @occupants)[i].person }
+
+  if not @allows(move) { return }
+  match move {
+    :drop(column) => @stop_at(Room { column, floor: top_floor }, :lower)
+    :work(deed) => {
+      seat = @seat() else panic("work is allowed only in the seat")
+      floor = if deed == :lower { seat.room.floor - 1 } else { seat.room.floor }
+      @stop_at(Room { ..seat.room, floor }, deed)
+    }
+    :go_home => @go_home()
+  }
+}
+
+fn Week.stop_at(edit self, room: Room, deed: Deed) {
+  proved require not @is_over
+  proved require if @seat() is some(seat) {
+    room.column == seat.room.column and room.floor <= seat.room.floor
+  }
+
+  proved require if deed is :write(news) { @log.has_witnessed(news) }
+
+  since = @minute()
+  minute: Minute = since + deed.minutes()
+  if deed is :write(news) { @notes.push(Note { news, room, day: @day, minute }) }
+  pass_time(edit @occupants, @notes, @day, since, minute)
+  @log.add(Stop { day: @day, minute, room, deed, sight: sight_in(@occupants, room, @day, minute) })
+}
+
+// The office works on until ten, so soap that's still wet can be read after the washer has gone.
+fn Week.go_home(edit self) {
+  since = @minute()
+  pass_time(edit @occupants, @notes, @day, since, shift_minutes)
+  if day_after(@day) is some(tomorrow) { @day = tomorrow } else { @is_over = true }
+}
+
+fn pass_time(edit occupants: [Occupant], notes: [Note], day: Day, since: Minute, now: Minute) {
+  for edit occupant in occupants {
+    for minute in since + 1..=now {
+      for note in notes { occupant.notice(note, day, minute) }
+    }
+  }
+}
+
+// Says what's behind a window. Only the two people of one story ever share a room.
+pub fn sight_in(occupants: [Occupant], room: Room, day: Day, minute: Minute) -> Sight? {
+  claim match result {
+    some(sight) => sight.who < occupants.size and occupants[sight.who].room_at(day, minute) == room
+    none => every occupant in occupants { occupant.room_at(day, minute) != room }
+  }
+
+  who = try occupants.find_where(occupant => occupant.room_at(day, minute) == room)
+  has_company = occupants.count(occupant => occupant.room_at(day, minute) == room) > 1
+  if has_company and occupants[who].person.part.plot() is some(plot) {
+    return Sight { who, scene: :reunion(plot) }
+  }
+
+  Sight { who, scene: occupants[who].scene_alone(day, minute) }
+}
+
+pub fn Week.who_plays(self, part: Part) -> read Occupant {
+  @occupants[
+    @occupants.find_where(occupant => occupant.person.part == part)
+      else panic("nobody has that part")
+  ]
+}
+
+pub fn Week.ends_well(self, plot: Plot) -> Bool {
+  last_to_hear: Part = if plot.is_long { :keeper(plot) } else { :seeker(plot) }
+  @who_plays(last_to_hear).reading is not none
+}
+
+pub fn Week.plots(self) -> List<Plot> {
+  @occupants.filter_map(occupant => if occupant.person.part is :keeper(plot) {
+    some(plot)
+  } else {
+    none
+  })
+}

@@ -1,0 +1,87 @@
+import ./samples { room, sample_week, week_with_news, work }
+
+const cat_news = Deed.write(:secret(:cat))
+
+test "each deed takes its own number of minutes" {
+  var week = week_with_news()
+  work(edit week, [:tap, :lower, cat_news])
+  expect week.log.stops.map(stop => Int(stop.minute)) == [2, 4, 6, 7, 9, 12]
+  expect week.seat()?.room == room(11, :a)
+}
+
+test "there is one drop a day, and no work on the roof" {
+  var week = sample_week()
+  expect not week.allows(:work(:lower)) and not week.allows(:go_home)
+  week.play(:drop(:c))
+  expect not week.allows(:drop(:c))
+  week.play(:go_home)
+  expect week.day == :tuesday and week.allows(:drop(:c))
+}
+
+test "the seat stops at the first floor, and work stops at ten" {
+  var week = sample_week()
+  week.play(:drop(:c))
+  work(edit week, List.filled(11, Deed.lower))
+  expect not week.allows(:work(:lower))
+  work(edit week, List.filled(35, Deed.tap))
+  expect week.allows(:work(:tap)) and not week.allows(:work(:linger))
+  work(edit week, [:tap])
+  expect not week.allows(:work(:tap)) and week.allows(:go_home)
+}
+
+test "half a strip can't be passed on" {
+  var week = sample_week()
+  week.play(:drop(:a))
+  work(edit week, [:linger, :lower])
+  expect not week.allows(:work(cat_news))
+}
+
+test "news that reaches its reader leads to a reunion" {
+  var week = week_with_news()
+  work(edit week, [:lower, cat_news])
+  expect week.seat()?.sight == Sight { who: 1, scene: :realization(:secret(:cat)) }
+  expect week.ends_well(:cat) and not week.ends_well(:friends)
+  week.play(:go_home)
+  week.play(:drop(:a))
+  expect week.seat()?.sight?.scene == :reunion(:cat)
+}
+
+test "neither a tap nor news at the wrong window changes anyone's plans" {
+  var week = week_with_news()
+  work(edit week, [cat_news, :lower, :tap, :lower, cat_news])
+  week.play(:go_home)
+  expect week.occupants.all(occupant => occupant.reading is none)
+}
+
+test "soap waits for a reader who is back within a quarter of an hour" {
+  // Ben is back at 9:30, and the note is finished at 9:15 or 9:16.
+  taps = each(4, 5)
+  var week = week_with_news()
+  work(edit week, [Deed.lower] + List.filled(taps, Deed.tap) + [cat_news])
+  expect week.seat()?.sight is none and not week.ends_well(:cat)
+  week.play(:go_home)
+  expect week.ends_well(:cat) == (taps == 5)
+}
+
+test "an answer seen below its reader has to wait for tomorrow" {
+  var week = sample_week()
+  week.play(:drop(:b))
+  work(edit week, [:linger, :linger, :lower, :write(:secret(:friends))])
+  work(edit week, [:linger, :lower, :linger, :linger, :write(:answer(:friends))])
+  week.play(:go_home)
+  expect not week.ends_well(:friends)
+  week.play(:drop(:b))
+  work(edit week, [:write(:answer(:friends))])
+  expect week.ends_well(:friends)
+}
+
+test "nothing is allowed after Friday" (move: Move) {
+  var week = sample_week()
+  for _ in 0..5 {
+    expect not week.is_over
+    week.play(:drop(:a))
+    week.play(:go_home)
+  }
+
+  expect week.is_over and not week.allows(move)
+}
