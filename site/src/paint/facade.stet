@@ -1,0 +1,69 @@
+// The tower's masonry, and the glass of a window that hasn't been washed.
+import ../rules/tower { Column, Room, top_floor }
+import ./city { Light }
+import ./layout { pane, street_level, tower_width, window_left, window_top }
+import ./pen { Pen, ink, scatter }
+
+pub fn draw_walls(pen: Pen, light: Light) {
+  draw_roof(pen, light)
+  pen.box(0.0, 0.0, tower_width, street_level, light.wall)
+  for column in Column.all {
+    x = window_left(column)
+    pen.flat(x - 14.0, 30.0, pane.width + 28.0, street_level - 30.0, light.pier)
+    pen.label(column.letter, x + pane.width / 2.0, 90.0, 92.0, color: light.stone)
+  }
+
+  for floor in 1..=top_floor {
+    y = window_top(floor) + pane.height / 2.0
+    for x in [58.0, tower_width - 58.0] { pen.label("{floor}", x, y, 66.0, color: light.stone) }
+  }
+
+  pen.box(-30.0, -10.0, tower_width + 60.0, 42.0, light.stone)
+  draw_lobby(pen, light)
+}
+
+fn draw_roof(pen: Pen, light: Light) {
+  pen.at(tower_width - 70.0, -10.0, () => {
+    pen.line("M-22 0l4-30M22 0l-4-30M-20-4l38-24M20-4l-38-24")
+    pen.box(-26.0, -78.0, 52.0, 48.0, light.pier)
+    pen.shape("M-31-78l31-20l31 20z", light.stone)
+    pen.line("M-26-62h52M-26-46h52")
+  }, scale: 2.4)
+
+  pen.line("M50-10v-260M14-220h72M26-185h48", width: 7.0)
+}
+
+fn draw_lobby(pen: Pen, light: Light) {
+  top = street_level - 205.0
+  pen.box(-16.0, top, tower_width + 32.0, 205.0, light.stone)
+  for column in Column.all {
+    pen.at(window_left(column), top, () => {
+      is_door = column == :c
+      pen.box(30.0, 56.0, 260.0, if is_door { 149.0 } else { 115.0 }, light.lamp)
+      if is_door { pen.line("M160 60v145M146 130v26M174 130v26", width: 5.0) }
+      pen.shape("M30 30h260l22 46h-304z", if is_door { "#c8443c" } else { "#2f7f7a" })
+    })
+  }
+}
+
+// These two draw with the origin at the top left corner of the glass.
+pub fn draw_frame(pen: Pen, room: Room, light: Light) {
+  pen.line("M0 0h{pane.width}v{pane.height}h-{pane.width}z", width: 6.0)
+  pen.flat(-12.0, pane.height + 19.0, pane.width + 24.0, 7.0, "{ink}26")
+  pen.box(-12.0, pane.height + 2.0, pane.width + 24.0, 17.0, light.stone)
+  pen.label(room.label(), pane.width / 2.0, pane.height + 11.5, 12.0)
+}
+
+pub fn draw_grime(pen: Pen, room: Room) {
+  pen.gradient(pane, "#8fb0c2", "#718ba3")
+  seed = room.floor * 50 + Int(room.column) * 10
+  x = 90.0 + 110.0 * scatter(seed)
+  pen.patch("M{x} 0h56l-90 200h-56zM{x + 72.0} 0h16l-90 200h-16z", "#ffffff24")
+  for i in 1..7 {
+    pen.line(
+      "M{12.0 + 296.0 * scatter(seed + i)} 6v{20.0 + 90.0 * scatter(seed - i)}",
+      color: "#5b50401c",
+      width: 7.0,
+    )
+  }
+}

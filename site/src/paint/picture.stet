@@ -1,0 +1,21 @@
+// Puts the whole picture together, from the sky to the glass.
+import ../rules/tower { Column, rooms_down }
+import ./city
+import ./facade
+import ./layout { is_in_view, window_left, window_top }
+import ./pen { Area, Pen }
+
+// `view` is the part of the drawing to show, and `time` is in seconds.
+pub fn draw_picture(pen: Pen, view: Area, time: F64) {
+  light = city.Light.morning
+  city.draw_sky(pen, view, light, time)
+  facade.draw_walls(pen, light)
+  city.draw_street(pen, view, light, time)
+  for room in Column.all.flat_map(rooms_down) {
+    if not is_in_view(room, view) { continue }
+    pen.at(window_left(room.column), window_top(room.floor), () => {
+      facade.draw_grime(pen, room)
+      facade.draw_frame(pen, room, light)
+    })
+  }
+}
