@@ -34,3 +34,80 @@ h1 { margin: 0 auto 0 0; font-size: 1.35rem; font-weight: 700; white-space: nowr
 .stage { grid-area: stage; position: relative; border-right: var(--outline) }
 
 #tower { display: block; width: 100%; height: 100% }
+#tower.choosing { cursor: pointer }
+
+aside {
+  grid-area: side;
+  display: flex;
+  flex-direction: column;
+  gap: 1.4rem;
+  padding: 1.1rem;
+  overflow-y: auto;
+}
+
+aside section { display: grid; gap: 0.6rem }
+.game :is(h2, h3, p) { margin: 0 }
+.game h2 { font-size: 1.5rem; font-weight: 700 }
+
+/* Buttons */
+
+.controls, .choices { display: grid; grid-auto-flow: column; grid-auto-columns: 1fr; gap: 0.5rem }
+
+.controls button, .choices button, button.inked {
+  display: grid;
+  gap: 0;
+  place-items: center;
+  align-content: center;
+  height: auto;
+  padding: 0.45rem 0.3rem;
+  border: var(--outline);
+  border-radius: 0.5rem;
+  background: var(--paper);
+  box-shadow: 0 3px 0 var(--ink);
+  color: var(--ink);
+  font-size: 1rem;
+  font-weight: 700;
+
+  span { display: flex; align-items: center; gap: 0.3rem }
+  small { color: inherit; font-size: 0.75rem; font-weight: 400 }
+  &.next { background: var(--gold) }
+  &:hover:enabled { filter: brightness(1.06) }
+  &:active:enabled { translate: 0 2px; box-shadow: 0 1px 0 var(--ink) }
+  &:disabled { background: #d9d2c6; box-shadow: none; color: #7d7586; opacity: 1 }
+}
+
+.choices span { font-size: 1.4rem }
+
+/* What lies over the canvas during a descent */
+
+.clock, .dock {
+  position: absolute;
+  border: var(--outline);
+  border-radius: 0.7rem;
+  background: var(--paper);
+  box-shadow: 0 4px 0 #2a243855;
+}
+
+.clock {
+  top: 1rem;
+  right: 1rem;
+  display: grid;
+  gap: 0.25rem;
+  width: 15rem;
+  padding: 0.45rem 0.8rem;
+  font-size: 0.8rem;
+  font-variant-numeric: tabular-nums;
+
+  progress { width: 100% }
+  &.late p { color: #b3261e }
+}
+
+.dock {
+  inset: auto 1rem 1rem calc(25% + 1rem);
+  display: grid;
+  gap: 0.6rem;
+  max-width: 42rem;
+  margin-inline: auto;
+  padding: 0.7rem 0.8rem 0.85rem;
+  background: var(--page);
+}

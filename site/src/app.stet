@@ -1,9 +1,23 @@
 // One Drop a Day: a window washer's week on the side of an office tower.
+import widgets/dialog
+import ./game
+import ./views/controls { Controls, ShiftClock }
+import ./views/morning { Morning }
 import ./views/stage { Stage }
 
 view Page() {
   <main class="game light">
     <header><h1>"One Drop a Day"</h1></header>
-    <div class="stage"><Stage/></div>
+    <div class="stage">
+      <Stage/>
+      if game.week.seat() is some(seat) {
+        <ShiftClock seat={seat}/>
+        <div class="dock"><Controls/></div>
+      }
+    </div>
+    <aside>
+      if game.week.seat() is none and not game.week.is_over { <Morning/> }
+    </aside>
+    <dialog.ConfirmDialog/>
   </main>
 }

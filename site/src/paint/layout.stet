@@ -33,3 +33,27 @@ pub fn is_in_view(room: Room, view: Area) -> Bool {
   view.x - column_width < window_left(room.column) < view.x + view.width + 40.0
     and view.y - floor_height < window_top(room.floor) < view.y + view.height + 40.0
 }
+
+// Frames one window and the washer, clear of the share of the canvas that's `covered` on the left.
+pub fn close_up(room: Room, aspect: F64, covered: F64) -> Camera {
+  span = max(330.0 + 700.0 * covered, 420.0 / (1.0 - covered) / aspect)
+  x = window_left(room.column) + 132.0 - span * aspect * covered / 2.0
+  Camera { x, y: window_top(room.floor) + 112.0, span }
+}
+
+pub fn ease(from: F64, to: F64, share: F64) -> F64 { from + (to - from) * share }
+
+pub fn Camera.toward(self, goal: Camera, share: F64) -> Camera {
+  Camera {
+    x: ease(@x, goal.x, share),
+    y: ease(@y, goal.y, share),
+    span: ease(@span, goal.span, share),
+  }
+}
+
+// Each column takes in half of the wall on either side of it.
+pub fn column_at(x: F64) -> Column? {
+  Column.all.first_where(
+    column => (window_left(column) + pane.width / 2.0 - x).abs() <= column_width / 2.0
+  )
+}

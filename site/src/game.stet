@@ -1,0 +1,32 @@
+// The game in progress. Only the moves are saved, and the week is replayed from them, so even a
+// save that was edited by hand goes through the rules.
+import json { Json }
+import storage
+import ./rules/casting { TowerNumber, cast }
+import ./rules/tower { Column }
+import ./rules/week { Move, Week }
+
+pub data Saved { tower: TowerNumber = 1, moves: List<Move> = [] }
+Saved is Json
+
+live saved = storage.slot("week", Saved {})
+live people = cast(@tower_number).people
+
+pub live tower_number = @saved.value.tower
+pub live week = replay(@saved.value.moves)
+
+// This is where the washer waits on the roof, while the player makes up their mind.
+pub var aimed_column = Column.c
+
+fn replay(moves: [Move]) -> Week {
+  var replayed = Week(@people)
+  for move in moves { replayed.play(move) }
+  replayed
+}
+
+pub fn play(move: Move) {
+  if not @week.allows(move) { return }
+  @saved.change(it => it.moves.push(move))
+}
+
+pub fn aim_at(column: Column) { @aimed_column = column }

@@ -1,0 +1,23 @@
+import test_tabs
+import ./playing { click_all, open_game }
+
+with test_tabs
+
+test "a reload neither loses the day nor gives any of it back" {
+  tab = open_game([])
+  click_all(tab, ["Column D", "Lower", "Tap"])
+  tab.reload()
+  expect tab.is_visible("Monday 9:05")
+}
+
+test "a saved move that breaks the rules is passed over" {
+  tab = open_game([:drop(:a), :work(:lower), :drop(:b), :work(:write(:secret(:cat)))])
+  expect tab.is_visible("Monday 9:04")
+}
+
+test "a save that can't be read gives a new week" {
+  tab = open_game([:drop(:a)])
+  tab.store(:local, "week", `{"tower": 0, "moves": []}`)
+  tab.reload()
+  expect tab.is_visible("Monday morning")
+}

@@ -1,0 +1,18 @@
+// Helpers for the page tests.
+import json
+import test_tabs { BrowserTab, open_blank_tab }
+import ./game { Saved }
+import ./rules/week { Move }
+
+// Opens tower 1 after these moves. A few frames a second are enough, and keep the tests quick.
+pub fn open_game(moves: [Move]) -> BrowserTab {
+  tab = open_blank_tab()
+  tab.set_frame_rate(2)
+  tab.visit("/")
+  if not moves.is_empty() { tab.store(:local, "week", json.encode(Saved { moves })) }
+  tab
+}
+
+pub fn click_all(tab: BrowserTab, targets: [Str]) {
+  for target in targets { tab.click(target) }
+}

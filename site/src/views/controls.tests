@@ -1,0 +1,52 @@
+import test_tabs { css }
+import ../playing { click_all, open_game }
+import ../rules/week { Move }
+
+with test_tabs
+
+test "each button takes the minutes that it says" {
+  tab = open_game([])
+  tab.click("Column B")
+  expect tab.texts(css(".controls small")) == ["2 min", "1 min", "2 min", "ends the day"]
+  expect tab.is_visible("Monday 9:02") and tab.is_visible("58 min left · 22 to reach floor 1")
+  tab.click("Linger")
+  expect tab.is_visible("Monday 9:04")
+  tab.click("Tap")
+  expect tab.is_visible("Monday 9:05")
+  tab.click("Lower")
+  expect tab.is_visible("Monday 9:07") and tab.is_visible("53 min left · 20 to reach floor 1")
+}
+
+test "going home early asks first, and can be called off" {
+  tab = open_game([:drop(:b), :work(:lower)])
+  tab.click("Go home")
+  expect tab.is_visible("You'd slide past 10 windows without looking in.")
+  tab.press("escape")
+  expect tab.is_visible("Monday 9:04")
+  click_all(tab, ["Go home", "End the day"])
+  expect tab.is_visible("Tuesday morning")
+  expect tab.texts(css(".choices small")) == ["new", "Mon", "new", "new", "new"]
+}
+
+test "an answer left waiting doesn't end a day that another tab began" {
+  tab = open_game([:drop(:b)])
+  tab.click("Go home")
+  other = open_game([])
+  click_all(other, ["Go home", "End the day", "Column A"])
+  tab.click("End the day")
+  expect tab.is_visible("Tuesday 9:02") and other.is_visible("Tuesday 9:02")
+}
+
+test "the first floor is the last, and going home from it needs no question" {
+  tab = open_game([Move.drop(:a)] + List.filled(11, Move.work(:lower)))
+  expect tab.is_disabled("Lower") and tab.is_visible("36 min left")
+  tab.click("Go home")
+  expect tab.is_visible("Tuesday morning")
+}
+
+test "with a minute left, there's time only to tap" {
+  tab = open_game([Move.drop(:a)] + List.filled(57, Move.work(:tap)))
+  expect tab.is_disabled("Lower") and tab.is_disabled("Linger")
+  tab.click("Tap")
+  expect tab.is_visible("Monday 10:00") and tab.is_disabled("Tap")
+}
