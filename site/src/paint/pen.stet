@@ -35,6 +35,13 @@ pub fn Pen.at(self, x: F64, y: F64, draw: fn(), scale: F64 = 1.0, turn: F64 = 0.
   @context.restore()
 }
 
+pub fn Pen.mirrored(self, draw: fn()) {
+  @context.save()
+  @context.scale(-1, 1)
+  draw()
+  @context.restore()
+}
+
 pub fn Pen.within(self, area: Area, draw: fn()) {
   @context.save()
   @context.begin_path()

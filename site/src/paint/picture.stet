@@ -1,14 +1,18 @@
 // Puts the whole picture together, from the sky to the glass.
-import ../rules/tower { Column, rooms_down }
+import ../comic/shot { shot_at }
+import ../rules/logbook { Stop }
+import ../rules/tower { Column, Room, rooms_down }
+import ../rules/week { Week }
 import ./city
 import ./facade
-import ./layout { is_in_view, window_left, window_top }
+import ./interior { draw_shot }
+import ./layout { is_in_view, pane, window_left, window_top }
 import ./motion { Motion }
 import ./pen { Area, Pen }
 import ./washer { draw_washer }
 
 // `view` is the part of the drawing to show.
-pub fn draw_picture(pen: Pen, view: Area, motion: Motion) {
+pub fn draw_picture(pen: Pen, view: Area, week: Week, motion: Motion) {
   light = city.Light.morning
   city.draw_sky(pen, view, light, motion.time)
   facade.draw_walls(pen, light)
@@ -16,10 +20,35 @@ pub fn draw_picture(pen: Pen, view: Area, motion: Motion) {
   for room in Column.all.flat_map(rooms_down) {
     if not is_in_view(room, view) { continue }
     pen.at(window_left(room.column), window_top(room.floor), () => {
-      facade.draw_grime(pen, room)
+      draw_window(pen, room, week, motion)
       facade.draw_frame(pen, room, light)
     })
   }
 
   draw_washer(pen, motion)
+}
+
+// Only the washer's own window shows the present. The rest show what was last seen there.
+fn draw_window(pen: Pen, room: Room, week: Week, motion: Motion) {
+  last_stop = week.log.stops.last_where(stop => stop.room == room)
+  if last_stop is some(seat) and seat == week.seat() {
+    draw_shot(pen, shot_at(week, seat), motion.time)
+    draw_unwiped_part(pen, room, week, motion.wiped())
+  } else {
+    draw_memory(pen, room, week, last_stop)
+  }
+}
+
+fn draw_unwiped_part(pen: Pen, room: Room, week: Week, wiped: F64) {
+  if wiped == 1.0 { return }
+  earlier = week.log.stops.last_where(stop => stop.room == room and stop.day != week.day)
+  area = Area { ..pane, x: pane.width * wiped }
+  pen.within(area, () => draw_memory(pen, room, week, earlier))
+}
+
+fn draw_memory(pen: Pen, room: Room, week: Week, last_stop: Stop?) {
+  stop = last_stop else return facade.draw_grime(pen, room)
+  draw_shot(pen, shot_at(week, stop), 0.0)
+  is_stale = stop.day != week.day and week.seat() is not none
+  pen.flat(0.0, 0.0, pane.width, pane.height, if is_stale { "#8fb0c2b8" } else { "#bfe0f040" })
 }

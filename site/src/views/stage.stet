@@ -1,5 +1,6 @@
 // The large canvas, and the loop that paints it.
 import browser
+import ../comic/shot { shot_at }
 import ../game
 import ../paint/layout { Camera }
 import ../paint/motion { Motion, settled }
@@ -9,11 +10,16 @@ import ../rules/tower { Column }
 
 var motion = Motion { camera: layout.whole_tower(1.0) }
 
+live description = match game.week.seat() {
+  some(seat) => "Window {seat.room.label()}. {shot_at(game.week, seat).description()}"
+  none => "The whole tower"
+}
+
 pub view Stage() {
   <canvas
     id="tower"
     role="img"
-    aria-label="The tower"
+    aria-label={@description}
     class.choosing={game.week.seat() is none}
     on.mount={await animate(element)}
     on.pointermove={if column_under(event) is some(column) { game.aim_at(column) }}
@@ -50,7 +56,12 @@ fn paint(canvas: HTMLCanvasElement, seconds: F64) {
   @motion.advance(seconds, camera, game.week.seat(), game.aimed_column)
   view = @motion.camera.sees(width / height)
   scale = height / view.height
-  pen.at(-view.x * scale, -view.y * scale, () => draw_picture(pen, view, @motion), scale: scale)
+  pen.at(
+    -view.x * scale,
+    -view.y * scale,
+    () => draw_picture(pen, view, game.week, @motion),
+    scale: scale,
+  )
 }
 
 fn wanted_camera(aspect: F64) -> Camera {

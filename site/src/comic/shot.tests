@@ -1,0 +1,25 @@
+import ../rules/samples { sample_week, week_with_news, work }
+
+fn shown(week: Week) -> Text {
+  shot_at(week, week.seat() else panic("on the roof")).description()
+}
+
+test "lingering turns the panels, and stays on the last" {
+  var week = sample_week()
+  week.play(:drop(:a))
+  expect shown(week) == "Ada hears a noise in a carton."
+  work(edit week, [:linger])
+  expect shown(week) == "Ada finds a cat in it."
+  work(edit week, [:linger, :linger])
+  expect shown(week) == "Ada strokes the stowaway."
+}
+
+test "the right reader cheers, and the wrong one shrugs" {
+  var week = week_with_news()
+  work(edit week, [:lower, :write(:secret(:cat))])
+  expect shown(week) == "Ben has a new plan."
+  work(edit week, [:lower, :write(:secret(:cat))])
+  expect shown(week) == "Edie can only shrug at the soap."
+  work(edit week, [:lower])
+  expect shown(week) == "Nobody is in."
+}
