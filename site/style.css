@@ -80,7 +80,7 @@ aside section { display: grid; gap: 0.6rem }
 
 /* What lies over the canvas during a descent */
 
-.clock, .dock {
+.clock, .dock, .strip {
   position: absolute;
   border: var(--outline);
   border-radius: 0.7rem;
@@ -111,3 +111,26 @@ aside section { display: grid; gap: 0.6rem }
   padding: 0.7rem 0.8rem 0.85rem;
   background: var(--page);
 }
+
+.dock p { display: grid; place-items: center; min-height: 2.6em; font-size: 1rem; line-height: 1.3; text-align: center }
+
+.strip {
+  top: 50%;
+  left: 1rem;
+  display: grid;
+  gap: 0.7rem;
+  width: min(25% - 1rem, 42dvh);
+  padding: 0.5rem 0.75rem 0.8rem;
+  translate: 0 -50%;
+  rotate: -1.2deg;
+
+  h3 { font-size: 1.1rem; font-weight: 700; text-align: center }
+  .vignette { animation: appear 0.5s }
+  &.vacant { visibility: hidden }
+}
+
+.vignette, .unread { display: block; width: 100%; aspect-ratio: 8 / 5; border-radius: 2px; outline: var(--outline) }
+
+.unread { display: grid; place-items: center; outline: 2px dashed #b5aba0; color: #9c9288; font-size: 1.5rem }
+
+@keyframes appear { from { opacity: 0 } }

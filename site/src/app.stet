@@ -4,6 +4,8 @@ import ./game
 import ./views/controls { Controls, ShiftClock }
 import ./views/morning { Morning }
 import ./views/stage { Stage }
+import ./views/strip { Strip }
+import ./words/narration { narrate }
 
 view Page() {
   <main class="game light">
@@ -12,7 +14,11 @@ view Page() {
       <Stage/>
       if game.week.seat() is some(seat) {
         <ShiftClock seat={seat}/>
-        <div class="dock"><Controls/></div>
+        <Strip seat={seat}/>
+        <div class="dock">
+          <p role="status">{narrate(game.week, seat)}</p>
+          <Controls/>
+        </div>
       }
     </div>
     <aside>

@@ -6,7 +6,10 @@ import ./rules/casting { TowerNumber, cast }
 import ./rules/tower { Column }
 import ./rules/week { Move, Week }
 
-pub data Saved { tower: TowerNumber = 1, moves: List<Move> = [] }
+// In this tower, most columns have some news that can be delivered on the day that it's seen.
+const first_tower = 566
+
+pub data Saved { tower: TowerNumber = first_tower, moves: List<Move> = [] }
 Saved is Json
 
 live saved = storage.slot("week", Saved {})
@@ -16,7 +19,7 @@ pub live tower_number = @saved.value.tower
 pub live week = replay(@saved.value.moves)
 
 // This is where the washer waits on the roof, while the player makes up their mind.
-pub var aimed_column = Column.c
+pub var aimed_column = Column.d
 
 fn replay(moves: [Move]) -> Week {
   var replayed = Week(@people)

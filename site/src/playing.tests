@@ -4,7 +4,8 @@ import test_tabs { BrowserTab, open_blank_tab }
 import ./game { Saved }
 import ./rules/week { Move }
 
-// Opens tower 1 after these moves. A few frames a second are enough, and keep the tests quick.
+// Opens the first tower after these moves. A few frames a second are enough, and keep the tests
+// quick.
 pub fn open_game(moves: [Move]) -> BrowserTab {
   tab = open_blank_tab()
   tab.set_frame_rate(2)

@@ -43,8 +43,7 @@ pub fn beats_shown(week: Week, sight: Sight) -> Int {
 }
 
 pub fn empty_shot(week: Week, room: Room) -> Shot {
-  owner = week.occupants.first_where(occupant => occupant.person.plan.desk == room)
-  Shot { room, owner: owner?.person.look }
+  Shot { room, owner: week.owner_of(room)?.person.look }
 }
 
 fn staged(week: Week, room: Room, sight: Sight, take panel: Panel) -> Shot {

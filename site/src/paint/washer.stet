@@ -52,19 +52,20 @@ fn draw_body(pen: Pen, time: F64) {
     pen.box(foot - 8.0, 177.0, 21.0, 10.0, "#6b4535", corner: 5.0)
   }
 
-  pen.tube("M-14 98Q-36 104 -22 80", gold, 9.0)
+  pen.tube("M-14 98Q-36 104 -26 80", gold, 9.0)
   pen.box(-20.0, 86.0, 40.0, 54.0, gold, corner: 14.0)
   pen.shape("M-21 143v-22h8l-2-32h7l8 20l8-20h7l-2 32h8v22z", overalls)
   pen.ball(17.0, 74.0, 4.0, skin)
   pen.ball(1.0, 71.0, 17.0, skin)
-  pen.patch("M-15 68h22q2 12-8 18q-14-2-14-18z", "#4a3229")
+  pen.shape("M-16 68h17v8l-7 2l-3 7q-8-5-7-17z", "#6b4535")
+  pen.line("M10 71v2M8 81q3 1 5-1")
   pen.shape("M-16 69a17 17 0 0 1 33-6l13 4z", "#d9453b")
 }
 
 fn draw_seat(pen: Pen, time: F64) {
-  pen.tube("M-30 146L-21 44L0 0L21 44L30 146", paper, 1.0)
+  pen.tube("M-30 146L-25 44L0 0L27 44L30 146", paper, 1.0)
   pen.ball(0.0, 0.0, 5.0, steel)
-  pen.ball(-23.0, 79.0, 6.0, skin)
+  pen.ball(-26.0, 79.0, 6.0, skin)
   pen.box(-35.0, 142.0, 70.0, 9.0, "#c58f52")
   pen.line("M-41 168l12-17l12 17")
   for i in 0..3 {

@@ -1,5 +1,5 @@
 // A week of descents: which moves are allowed, and what each one does.
-import ./drama { Part, Plot }
+import ./drama { News, Part, Plot }
 import ./logbook { Deed, Logbook, Sight, Stop }
 import ./people { Note, Occupant, Person }
 import ./tower { Column, Day, Minute, Room, day_after, shift_minutes, top_floor }
@@ -139,10 +139,15 @@ pub fn Week.who_plays(self, part: Part) -> read Occupant {
   ]
 }
 
-pub fn Week.ends_well(self, plot: Plot) -> Bool {
-  last_to_hear: Part = if plot.is_long { :keeper(plot) } else { :seeker(plot) }
-  @who_plays(last_to_hear).reading is not none
+pub fn Week.owner_of(self, desk: Room) -> read Occupant? {
+  @occupants.first_where(occupant => occupant.person.plan.desk == desk)
 }
+
+pub fn Week.is_delivered(self, news: News) -> Bool {
+  @occupants.any(occupant => occupant.reading?.note.news == news)
+}
+
+pub fn Week.ends_well(self, plot: Plot) -> Bool { plot.news().all(news => @is_delivered(news)) }
 
 pub fn Week.plots(self) -> List<Plot> {
   @occupants.filter_map(occupant => if occupant.person.part is :keeper(plot) {

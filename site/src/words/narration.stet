@@ -1,0 +1,81 @@
+// The line under the window. It says what a move achieved, and leaves the story to the pictures.
+import ../rules/drama { Scene, panels_per_scene }
+import ../rules/logbook { Sight, Stop }
+import ../rules/people { Errand, Plan, soap_minutes }
+import ../rules/tower { Day, clock_time, shift_minutes }
+import ../rules/week { Week }
+import ./messages { message }
+
+pub fn hours(errand: Errand) -> Text { "{clock_time(errand.from)}–{clock_time(errand.until)}" }
+
+pub fn diary(plan: Plan) -> Text {
+  errand = plan.errand else return "{plan.desk.label()} all morning"
+  "{errand.room.label()} {hours(errand)}, otherwise {plan.desk.label()}"
+}
+
+pub fn narrate(week: Week, seat: Stop) -> Text {
+  here = if seat.sight is some(sight) {
+    about_sight(week, seat, sight)
+  } else {
+    about_empty_room(week, seat)
+  }
+
+  var lines: List<Text> = [here]
+  for occupant in week.occupants {
+    reading = occupant.reading else continue
+    is_fresh = reading.note.day == seat.day and reading.minute > seat.minute - seat.deed.minutes()
+    if is_fresh and reading.note.room != seat.room {
+      lines.push(
+        "Above you, {occupant.person.name} has read the soap on {reading.note.room.label()}!"
+      )
+    }
+  }
+
+  lines.join(" ")
+}
+
+// Sums up a day that's over, including notes that were read after the washer had gone.
+pub fn recap(week: Week, day: Day) -> Text {
+  readers = week.occupants.filter(occupant => occupant.reading?.note.day == day)
+  if readers.is_empty() { return "Nobody changed their plans on {day.title}." }
+  "On {day.title}, your news reached {readers.map(reader => reader.person.name).join(" and ")}."
+}
+
+fn about_empty_room(week: Week, seat: Stop) -> Text {
+  if seat.deed is :write(_) {
+    dry_at = min(seat.minute + soap_minutes, shift_minutes)
+    return "Nobody is in, but the soap will last until {clock_time(dry_at)}."
+  }
+
+  owner = week.owner_of(seat.room) else return "Nobody is in."
+  "Nobody is in. This is {owner.person.name}'s desk."
+}
+
+fn about_sight(week: Week, seat: Stop, sight: Sight) -> Text {
+  occupant = week.occupants[sight.who]
+  name = occupant.person.name
+  if sight.scene is :realization(news) {
+    if week.ends_well(news.plot()) { return "{name} has read it, and this story will end well!" }
+    return "{name} has read it, but there's more to come. New diary: {diary(occupant.plan())}."
+  }
+
+  match seat.deed {
+    :tap => "{name}'s diary for every day: {diary(occupant.plan())}."
+    :write(news) if occupant.person.part.plot() == news.plot() => "That's no news to {name}."
+    :write(_) => "That doesn't concern {name}."
+    _ if week.log.panels_read(sight) < panels_per_scene =>
+      "Linger to see what {name} does next, or move on."
+    else => about_whole_strip(week, name, sight.scene)
+  }
+}
+
+fn about_whole_strip(week: Week, name: Str, scene: Scene) -> Text {
+  match scene {
+    :reveal(news) | :hint(news) if week.is_delivered(news) => "You've already passed this on."
+    :reveal(news) => "You have news: “{message(week, news)}.” Who needs to read that?"
+    :hint(_) => "{name} has a secret, but won't show it here. Tap to learn where and when."
+    :worry(_) => "Something is troubling {name}. Someone in this tower has the answer."
+    :idle(_) => "It's just another morning for {name}. There's no news here."
+    :realization(_) | :relief(_) | :reunion(_) => "You did that, with a little soap."
+  }
+}

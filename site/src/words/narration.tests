@@ -1,0 +1,33 @@
+import ../rules/logbook { Deed }
+import ../rules/samples { sample_week, week_with_news, work }
+
+fn line_after(edit week: Week, deeds: [Deed]) -> Text {
+  work(edit week, deeds)
+  narrate(week, week.seat() else panic("on the roof"))
+}
+
+test "a note that's read after the seat has moved on is reported once" {
+  var week = week_with_news()
+  expect line_after(edit week, [:lower, :tap])
+    == "Ben's diary for every day: 5D 9:15–9:30, otherwise 11A."
+  expect line_after(edit week, List.filled(7, Deed.linger)) == "Nobody is in. This is Ben's desk."
+  expect line_after(edit week, [:write(:secret(:cat))])
+    == "Nobody is in, but the soap will last until 9:41."
+  expect line_after(edit week, [:lower, :lower])
+    == "Nobody is in. Above you, Ben has read the soap on 11A!"
+  expect line_after(edit week, [:tap]) == "Nobody is in."
+  expect recap(week, :monday) == "On Monday, your news reached Ben."
+  expect recap(week, :tuesday) == "Nobody changed their plans on Tuesday."
+}
+
+test "the first half of a long story says where to look for the second" {
+  var week = sample_week()
+  week.play(:drop(:b))
+  apology = Deed.write(:secret(:friends))
+  expect line_after(edit week, [:linger, :linger])
+    == "You have news: “Cleo is sorry.” Who needs to read that?"
+  expect line_after(edit week, [apology]) == "That's no news to Cleo."
+  expect line_after(edit week, [:lower, apology])
+    == "Dev has read it, but there's more to come. New diary: 10B 9:10–9:40, otherwise 11B."
+  expect message(week, :answer(:friends)) == "Dev is waiting in 10B"
+}
