@@ -134,3 +134,24 @@ aside section { display: grid; gap: 0.6rem }
 .unread { display: grid; place-items: center; outline: 2px dashed #b5aba0; color: #9c9288; font-size: 1.5rem }
 
 @keyframes appear { from { opacity: 0 } }
+
+/* The notebook */
+
+aside h3 { color: var(--faint); font-size: 0.8rem; font-weight: 700; letter-spacing: 0.08em; text-transform: uppercase }
+
+.hint { color: var(--faint); font-size: 0.875rem }
+
+.entries {
+  display: grid;
+  gap: 0.8rem;
+  margin: 0;
+  padding: 0;
+  list-style: none;
+
+  &:empty { display: none }
+  > li { display: flex; align-items: center; gap: 0.7rem; line-height: 1.3 }
+  .vignette { flex: none; width: 7rem }
+  q { flex: 1; color: #1f628f; font-weight: 700 }
+  button.inked { flex: none; width: 4rem; font-size: 0.9rem }
+  button.inked:enabled { background: #d6eefb }
+}

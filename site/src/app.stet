@@ -3,6 +3,7 @@ import widgets/dialog
 import ./game
 import ./views/controls { Controls, ShiftClock }
 import ./views/morning { Morning }
+import ./views/notebook { NewsList }
 import ./views/stage { Stage }
 import ./views/strip { Strip }
 import ./words/narration { narrate }
@@ -23,6 +24,7 @@ view Page() {
     </div>
     <aside>
       if game.week.seat() is none and not game.week.is_over { <Morning/> }
+      <NewsList/>
     </aside>
     <dialog.ConfirmDialog/>
   </main>

@@ -14,6 +14,13 @@ pub fn open_game(moves: [Move]) -> BrowserTab {
   tab
 }
 
+// Leaves the seat at 11D at 9:12 on Monday, with news of the ring and of the cat.
+pub const two_secrets: List<Move> = [
+  :drop(:d), :work(:linger), :work(:linger), :work(:lower), :work(:linger), :work(:linger),
+]
+
+pub fn lowers(floors: Size) -> List<Move> { List.filled(floors, Move.work(:lower)) }
+
 pub fn click_all(tab: BrowserTab, targets: [Str]) {
   for target in targets { tab.click(target) }
 }

@@ -1,14 +1,17 @@
 // Puts the whole picture together, from the sky to the glass.
+import ../comic/plots { emblem }
 import ../comic/shot { shot_at }
 import ../rules/logbook { Stop }
 import ../rules/tower { Column, Room, rooms_down }
 import ../rules/week { Week }
+import ../words/messages { message }
 import ./city
 import ./facade
 import ./interior { draw_shot }
 import ./layout { is_in_view, pane, window_left, window_top }
 import ./motion { Motion }
 import ./pen { Area, Pen }
+import ./soap
 import ./washer { draw_washer }
 
 // `view` is the part of the drawing to show.
@@ -21,11 +24,16 @@ pub fn draw_picture(pen: Pen, view: Area, week: Week, motion: Motion) {
     if not is_in_view(room, view) { continue }
     pen.at(window_left(room.column), window_top(room.floor), () => {
       draw_window(pen, room, week, motion)
+      draw_note(pen, room, week, motion)
       facade.draw_frame(pen, room, light)
     })
   }
 
   draw_washer(pen, motion)
+  if week.seat() is some(seat) and seat.sight?.scene is some(:realization(_)) {
+    (x, y) = (window_left(seat.room.column), window_top(seat.room.floor))
+    pen.at(x, y, () => soap.draw_sparkle(pen, motion.between(0.5, 2.0)))
+  }
 }
 
 // Only the washer's own window shows the present. The rest show what was last seen there.
@@ -51,4 +59,12 @@ fn draw_memory(pen: Pen, room: Room, week: Week, last_stop: Stop?) {
   draw_shot(pen, shot_at(week, stop), 0.0)
   is_stale = stop.day != week.day and week.seat() is not none
   pen.flat(0.0, 0.0, pane.width, pane.height, if is_stale { "#8fb0c2b8" } else { "#bfe0f040" })
+}
+
+fn draw_note(pen: Pen, room: Room, week: Week, motion: Motion) {
+  seat = week.seat() else return
+  note = week.notes.last_where(note => note.room == room) else return
+  if not note.is_wet(seat.day, seat.minute) { return }
+  written = if note.minute == seat.minute { motion.written() } else { 1.0 }
+  soap.draw_soap(pen, message(week, note.news), emblem(note.news), written)
 }

@@ -34,8 +34,9 @@ fn draw_tool_arm(pen: Pen, motion: Motion) {
     pen.tube("M68 62l9-10M74 77h13M68 92l9 10", paper, 2.0)
   } else if reach < 1.0 {
     blade = 22.0 + pane.width * reach
-    pen.tube("M{hand_x} {hand_y}L{blade} 60", steel, 3.0)
-    pen.tube("M{blade} -34V154", gold, 4.0)
+    top = if motion.written() < 1.0 { 124.0 } else { -34.0 }
+    pen.tube("M{hand_x} {hand_y}L{blade} {(top + 154.0) / 2.0}", steel, 3.0)
+    pen.tube("M{blade} {top}V154", gold, 4.0)
   } else {
     pen.tube("M40 124l8-30", steel, 3.0)
     pen.tube("M35 89l27 7", gold, 3.0)

@@ -1,5 +1,5 @@
 import test_tabs { BrowserTab, TestColor, css, wait }
-import ../playing { click_all, open_game }
+import ../playing { click_all, open_game, two_secrets }
 import ../rules/week { Move }
 
 with test_tabs
@@ -36,4 +36,20 @@ test "a double click on Go home doesn't choose tomorrow's column too" {
   wait(2s)
   tab.double_click("Go home")
   expect tab.is_visible("Tuesday morning")
+}
+
+// Samples the bottom right corner of the washer's window.
+fn has_soap(tab: BrowserTab) -> Bool {
+  wait(3s)
+  tab.color_at(css("#tower"), 850.0, 528.0) == TestColor { r: 255, g: 255, b: 255, a: 255 }
+}
+
+test "soap shows on the glass for a quarter of an hour" {
+  tab = open_game(two_secrets)
+  expect not has_soap(tab)
+  tab.click("Write: Zia has found a ring")
+  for _ in 0..7 { tab.click("Linger") }
+  expect has_soap(tab)
+  tab.click("Tap")
+  expect not has_soap(tab)
 }

@@ -1,0 +1,39 @@
+// A message in the suds along the bottom of a window, and the sparkle when one hits home.
+import math { tau }
+import ../comic/panel { Prop }
+import ./layout { pane }
+import ./pen { Area, Pen, scatter }
+import ./props { draw_prop }
+
+// `written` is how far the message has got, from 0 to 1.
+pub fn draw_soap(pen: Pen, words: Str, emblem: Prop, written: F64) {
+  pen.within(Area { ..pane, width: pane.width * written }, () => {
+    pen.flat(0.0, 168.0, pane.width, 32.0, "white")
+    for i in 0..26 {
+      x = F64(i) * 12.8
+      pen.dot(x, 169.0, 5.0 + 6.0 * scatter(i + 3), "white")
+      pen.dot(x, 158.0 - 22.0 * scatter(i + 50), 3.5 * scatter(i + 90), "#ffffffcc")
+    }
+
+    pen.at(44.0, 180.0, () => draw_prop(pen, emblem), scale: 0.6, turn: -0.12)
+    pen.at(188.0, 182.0, () => pen.label(words, 0.0, 0.0, 14.0, color: "#2f7fb5"), turn: -0.015)
+  })
+}
+
+// `spread` runs from 0 to 1 as the stars fly out and fade.
+pub fn draw_sparkle(pen: Pen, spread: F64) {
+  if not 0.0 < spread < 1.0 { return }
+  for i in 0..18 {
+    angle = tau * F64(i) / 18.0
+    distance = 40.0 + (110.0 + 120.0 * scatter(i + 1)) * spread.sqrt()
+    (x, y) = (130.0 + distance * angle.cos(), 90.0 + distance * angle.sin())
+    prop: Prop = if i % 3 == 0 { :heart } else { :star }
+    pen.at(
+      x,
+      y,
+      () => draw_prop(pen, prop),
+      scale: 0.7 * (1.0 - spread),
+      turn: spread * (F64(i % 5) - 2.0),
+    )
+  }
+}

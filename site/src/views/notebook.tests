@@ -1,0 +1,34 @@
+import test_tabs { css, role }
+import ../playing { click_all, lowers, open_game, two_secrets }
+import ../rules/week { Move }
+
+with test_tabs
+
+const cat_news = "Write: The cat is safe in 11D"
+
+test "news is offered only once its whole strip has been read" {
+  tab = open_game([:drop(:d), :work(:linger)])
+  expect tab.count(css(".news li")) == 0
+  tab.click("Linger")
+  expect tab.texts(css(".news q")) == ["Zia has found a ring"]
+}
+
+test "the wrong news costs three minutes, and the right news leaves the notebook" {
+  tab = open_game(two_secrets + lowers(4))
+  expect tab.is_visible("Uri in 7D") and tab.is_visible("Monday 9:20")
+  tab.click("Write: Zia has found a ring")
+  expect tab.texts(role(:status)) == ["That doesn't concern Uri."] and tab.is_visible("Monday 9:23")
+  expect tab.texts(css(".news q")) == ["Zia has found a ring", "The cat is safe in 11D"]
+  tab.click(cat_news)
+  expect tab.texts(role(:status)) == ["Uri has read it, and this story will end well!"]
+  expect tab.texts(css(".news q")) == ["Zia has found a ring"]
+}
+
+test "news keeps overnight, but can't be written from the roof or too late in the day" {
+  tab = open_game(two_secrets + List.filled(23, Move.work(:linger)))
+  expect tab.is_visible("Monday 9:58") and tab.is_disabled(cat_news)
+  click_all(tab, ["Go home", "End the day"])
+  expect tab.count(css(".news li")) == 2 and not tab.is_visible(cat_news)
+  tab.click("Column A")
+  expect not tab.is_disabled(cat_news)
+}
