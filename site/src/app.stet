@@ -3,7 +3,7 @@ import widgets/dialog
 import ./game
 import ./views/controls { Controls, ShiftClock }
 import ./views/morning { Morning }
-import ./views/notebook { NewsList }
+import ./views/notebook { LeadList, NewsList }
 import ./views/stage { Stage }
 import ./views/strip { Strip }
 import ./words/narration { narrate }
@@ -25,6 +25,7 @@ view Page() {
     <aside>
       if game.week.seat() is none and not game.week.is_over { <Morning/> }
       <NewsList/>
+      <LeadList/>
     </aside>
     <dialog.ConfirmDialog/>
   </main>

@@ -67,7 +67,7 @@ pub table worry_panel(plot: Plot, beat: Beat) -> Panel {
   :friends  | 3 => Panel("gives up on a friend", :slump, :sad, beside: :photo, thinks: [:partner, :heartbreak])
   :job      | 1 => Panel("can't tell why the boss is angry", :ponder, :sad, thinks: [:partner, :rain])
   :job      | 2 => Panel("fears a pink slip", :clutch, :shocked, thinks: [:pink_slip, :question])
-  :job      | 3 => Panel("starts to pack", :slump, :sad, beside: :carton, thinks: [:door])
+  :job      | 3 => Panel("starts to pack", :slump, :sad, beside: :carton, thinks: [:pink_slip, :door])
   :flowers  | 1 => Panel("gets another bouquet", :clutch, :shocked, beside: :bouquet)
   :flowers  | 2 => Panel("looks for a name on it", :reach, :shifty, holds: :magnifier, beside: :bouquet)
   :flowers  | 3 => Panel("wonders who sends them", :hold, :sad, holds: :bouquet, thinks: [:heart, :question])

@@ -2,20 +2,23 @@
 import ../comic/plots { emblem }
 import ../comic/shot { shot_at }
 import ../rules/logbook { Stop }
+import ../rules/notebook { Lead, is_ahead }
 import ../rules/tower { Column, Room, rooms_down }
 import ../rules/week { Week }
 import ../words/messages { message }
+import ../words/narration { when_there }
 import ./city
 import ./facade
 import ./interior { draw_shot }
 import ./layout { is_in_view, pane, window_left, window_top }
 import ./motion { Motion }
 import ./pen { Area, Pen }
+import ./pins { draw_pin }
 import ./soap
 import ./washer { draw_washer }
 
 // `view` is the part of the drawing to show.
-pub fn draw_picture(pen: Pen, view: Area, week: Week, motion: Motion) {
+pub fn draw_picture(pen: Pen, view: Area, week: Week, leads: [Lead], motion: Motion) {
   light = city.Light.morning
   city.draw_sky(pen, view, light, motion.time)
   facade.draw_walls(pen, light)
@@ -29,6 +32,7 @@ pub fn draw_picture(pen: Pen, view: Area, week: Week, motion: Motion) {
     })
   }
 
+  for lead in leads { draw_pins(pen, lead, week) }
   draw_washer(pen, motion)
   if week.seat() is some(seat) and seat.sight?.scene is some(:realization(_)) {
     (x, y) = (window_left(seat.room.column), window_top(seat.room.floor))
@@ -67,4 +71,16 @@ fn draw_note(pen: Pen, room: Room, week: Week, motion: Motion) {
   if not note.is_wet(seat.day, seat.minute) { return }
   written = if note.minute == seat.minute { motion.written() } else { 1.0 }
   soap.draw_soap(pen, message(week, note.news), emblem(note.news), written)
+}
+
+// From the roof all the pins show, to plan by. In the seat, only those that are still ahead do.
+fn draw_pins(pen: Pen, lead: Lead, week: Week) {
+  is_planning = week.seat() is none
+  (drop, scale) = if is_planning { (pane.height, 1.0) } else { (100.0, 0.45) }
+  for place in lead.whereabouts {
+    if not is_planning and not is_ahead(week, place) { continue }
+    x = window_left(place.room.column) + pane.width / 2.0
+    y = window_top(place.room.floor) + drop
+    pen.at(x, y, () => draw_pin(pen, lead.person.look, when_there(place.presence)), scale: scale)
+  }
 }

@@ -1,8 +1,9 @@
 // What the washer has found out so far. All of it comes from the logbook, or from a note that was
 // read.
-import ./drama { News }
-import ./logbook { Sight }
-import ./tower { Room }
+import ./drama { News, Part, panels_per_scene }
+import ./logbook { Deed, Sight, Stop }
+import ./people { Errand, Occupant, Person, Plan }
+import ./tower { Minute, Room, shift_minutes }
 import ./week { Week }
 
 pub data Witnessed { news: News, room: Room, sight: Sight }
@@ -24,4 +25,74 @@ pub fn carried_news(week: Week) -> List<Witnessed> {
   }
 
   carried
+}
+
+// A diary gives an errand's hours and a desk. Without it, the washer knows only of sightings.
+pub type Presence = during(Errand) | otherwise | seen_at(Minute)
+
+pub data Whereabouts { room: Room, presence: Presence }
+
+// Someone who's worth finding again. `room` and `sight` are the latest that the washer had of them.
+pub data Lead { person: Person, room: Room, sight: Sight, whereabouts: List<Whereabouts> }
+
+// Lists the leads by name, since the cast's own order would give away who belongs with whom.
+pub fn leads(week: Week) -> List<Lead> {
+  var found = List<Lead>()
+  for who in 0..week.occupants.size {
+    if lead_on(week, who) is some(lead) { found.push(lead) }
+  }
+
+  found.sorted_by(lead => lead.person.name[..])
+}
+
+fn lead_on(week: Week, who: Size) -> Lead? {
+  occupant = week.occupants[who]
+  if not still_matters(week, occupant.person.part) { return none }
+
+  stops = week.log.stops.filter(stop => stop.sight?.who == who)
+  has_diary = occupant.reading is not none or week.log.has_tapped_for(who)
+  has_strip = stops
+    .filter_map(stop => stop.sight)
+    .any(sight => week.log.panels_read(sight) == panels_per_scene)
+  if not has_diary and not has_strip { return none }
+
+  (room, sight) = try last_seen(who, occupant, stops)
+  whereabouts = if has_diary { from_diary(occupant.plan()) } else { from_sightings(stops) }
+  Lead { person: occupant.person, room, sight, whereabouts }
+}
+
+fn still_matters(week: Week, part: Part) -> Bool {
+  match part {
+    :keeper(plot) if not plot.is_long => not week.log.has_witnessed(:secret(plot))
+    :keeper(plot) | :seeker(plot) => not week.ends_well(plot)
+    :bystander(_) => false
+  }
+}
+
+// Someone can read a note without ever having been seen.
+fn last_seen(who: Size, occupant: Occupant, stops: [Stop]) -> (Room, Sight)? {
+  if stops.last() is some(stop) { return (stop.room, try stop.sight) }
+  note = (try occupant.reading).note
+  (note.room, Sight { who, scene: :realization(note.news) })
+}
+
+fn from_diary(plan: Plan) -> List<Whereabouts> {
+  desk = Whereabouts { room: plan.desk, presence: :otherwise }
+  errand = plan.errand else return [desk]
+  [Whereabouts { room: errand.room, presence: :during(errand) }, desk]
+}
+
+fn from_sightings(stops: [Stop]) -> List<Whereabouts> {
+  latest = Map.of(stops, stop => (stop.room, stop.minute))
+  latest.map((room, minute) => Whereabouts { room, presence: :seen_at(minute) })
+}
+
+// Says whether the seat can still get down to a place today, before the errand or the shift is
+// over.
+pub fn is_ahead(week: Week, place: Whereabouts) -> Bool {
+  seat = week.seat() else return false
+  floors = seat.room.floor - place.room.floor
+  if place.room.column != seat.room.column or floors <= 0 { return false }
+  until = if place.presence is :during(errand) { errand.until } else { shift_minutes }
+  seat.minute + floors * Deed.lower.minutes() < until
 }

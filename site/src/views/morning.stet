@@ -1,10 +1,24 @@
 // The roof, where each day's column is chosen.
 import ../game
-import ../rules/tower { Column, Day }
+import ../rules/tower { Column, Day, day_after }
+import ../words/narration { recap, tally }
 
 pub view Morning() {
+  live yesterday = Day.all.first_where(day => day_after(day) == game.week.day)
+
   <section class="morning">
     <h2>"{game.week.day.title} morning"</h2>
+    if @yesterday is some(day) {
+      <p>{recap(game.week, day)}</p>
+      <p class="tally">{tally(game.week)}</p>
+    } else {
+      <p>
+        "You wash the windows of Tower {game.tower_number}, one column a day, from the roof down. Behind the glass, six stories are quietly going wrong."
+      </p>
+      <p>
+        "Watch them. When you see something that somebody else needs to know, write it in the soap on their window. But the seat only goes down, so news for upstairs must wait until tomorrow."
+      </p>
+    }
     <p><strong>"Which column will you wash today?"</strong></p>
     <div class="choices">
       for column in Column.all {

@@ -1,10 +1,11 @@
 // The washer's notebook, beside the canvas.
-import ../comic/shot { shot_of }
+import ../comic/shot { beats_shown, shot_of }
 import ../game
 import ../rules/drama { panels_per_scene }
 import ../rules/logbook { Deed }
-import ../rules/notebook { Witnessed, carried_news }
+import ../rules/notebook { Lead, Witnessed, carried_news, is_ahead }
 import ../words/messages { message }
+import ../words/narration { when_there }
 import ./vignette { Vignette }
 
 pub view NewsList() {
@@ -41,5 +42,41 @@ view NewsEntry(item: Witnessed) {
         <small>"{@deed.minutes()} min"</small>
       </button>
     }
+  </li>
+}
+
+pub view LeadList() {
+  // Those who can still be reached today come first.
+  live listed =
+    game.leads.sorted_by(lead => not lead.whereabouts.any(place => is_ahead(game.week, place)))
+
+  <section class="leads">
+    <h3>"People to watch"</h3>
+    if @listed.is_empty() {
+      <p class="hint">
+        "Anyone worth finding again is noted here once you've read their strip, or tapped for their diary."
+      </p>
+    }
+    <ul class="entries">
+      for lead in @listed key lead.sight.who { <LeadEntry lead={lead}/> }
+    </ul>
+  </section>
+}
+
+view LeadEntry(lead: Lead) {
+  live beat = max(beats_shown(game.week, lead.sight), 1)
+
+  <li>
+    <Vignette shot={shot_of(game.week, lead.room, lead.sight, @beat)}/>
+    <div>
+      <strong>{lead.person.name}</strong>
+      for i, place in lead.whereabouts key i {
+        <p>
+          <b>{place.room.label()}</b>
+          " {when_there(place.presence)}"
+          if is_ahead(game.week, place) { " " <mark>"below"</mark> }
+        </p>
+      }
+    </div>
   </li>
 }

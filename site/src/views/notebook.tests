@@ -32,3 +32,14 @@ test "news keeps overnight, but can't be written from the roof or too late in th
   tab.click("Column A")
   expect not tab.is_disabled(cat_news)
 }
+
+test "leads say where people are, and those below the seat come first" {
+  tab = open_game(two_secrets + lowers(4) + [:work(:tap)] + lowers(4))
+  for _ in 0..5 { tab.click("Linger") }
+  click_all(tab, ["Go home", "End the day"])
+  expect tab.texts(css(".leads strong")) == ["Sasha", "Uri"]
+  expect tab.texts(css(".leads p")) == ["3D seen 9:39", "7D 9:10–9:35", "1A desk"]
+  tab.click("Column A")
+  expect tab.texts(css(".leads strong")) == ["Uri", "Sasha"]
+  expect tab.texts(css(".leads p:has(mark)")) == ["1A desk below"]
+}

@@ -59,7 +59,7 @@ fn paint(canvas: HTMLCanvasElement, seconds: F64) {
   pen.at(
     -view.x * scale,
     -view.y * scale,
-    () => draw_picture(pen, view, game.week, @motion),
+    () => draw_picture(pen, view, game.week, game.leads, @motion),
     scale: scale,
   )
 }

@@ -1,14 +1,23 @@
 // The line under the window. It says what a move achieved, and leaves the story to the pictures.
 import ../rules/drama { Scene, panels_per_scene }
 import ../rules/logbook { Sight, Stop }
+import ../rules/notebook { Presence }
 import ../rules/people { Errand, Plan, soap_minutes }
 import ../rules/tower { Day, clock_time, shift_minutes }
 import ../rules/week { Week }
 import ./messages { message }
 
-pub fn hours(errand: Errand) -> Text { "{clock_time(errand.from)}–{clock_time(errand.until)}" }
+fn hours(errand: Errand) -> Text { "{clock_time(errand.from)}–{clock_time(errand.until)}" }
 
-pub fn diary(plan: Plan) -> Text {
+pub fn when_there(presence: Presence) -> Text {
+  match presence {
+    :during(errand) => hours(errand)
+    :otherwise => "desk"
+    :seen_at(minute) => "seen {clock_time(minute)}"
+  }
+}
+
+fn diary(plan: Plan) -> Text {
   errand = plan.errand else return "{plan.desk.label()} all morning"
   "{errand.room.label()} {hours(errand)}, otherwise {plan.desk.label()}"
 }
@@ -39,6 +48,11 @@ pub fn recap(week: Week, day: Day) -> Text {
   readers = week.occupants.filter(occupant => occupant.reading?.note.day == day)
   if readers.is_empty() { return "Nobody changed their plans on {day.title}." }
   "On {day.title}, your news reached {readers.map(reader => reader.person.name).join(" and ")}."
+}
+
+pub fn tally(week: Week) -> Text {
+  plots = week.plots()
+  "{plots.count(plot => week.ends_well(plot))} of {plots.size} stories mended"
 }
 
 fn about_empty_room(week: Week, seat: Stop) -> Text {
@@ -73,6 +87,7 @@ fn about_whole_strip(week: Week, name: Str, scene: Scene) -> Text {
   match scene {
     :reveal(news) | :hint(news) if week.is_delivered(news) => "You've already passed this on."
     :reveal(news) => "You have news: “{message(week, news)}.” Who needs to read that?"
+    :hint(news) if week.log.has_witnessed(news) => "You already know {name}'s secret."
     :hint(_) => "{name} has a secret, but won't show it here. Tap to learn where and when."
     :worry(_) => "Something is troubling {name}. Someone in this tower has the answer."
     :idle(_) => "It's just another morning for {name}. There's no news here."
