@@ -22,12 +22,13 @@ pub fn sample_week() -> Week {
   feeding = Errand { room: room(12, :a), from: 0, until: 20 }
   searching = Errand { room: room(5, :d), from: 15, until: 30 }
   writing = Errand { room: room(12, :b), from: 0, until: 30 }
+  sulking = Errand { room: room(3, :c), from: 45, until: 60 }
   waiting = Errand { room: room(10, :b), from: 10, until: 40 }
   Week([
     person("Ada", :keeper(:cat), room(1, :e), feeding, feeding),
     person("Ben", :seeker(:cat), room(11, :a), searching, feeding),
     person("Cleo", :keeper(:friends), room(2, :e), writing, waiting),
-    person("Dev", :seeker(:friends), room(11, :b), none, waiting),
+    person("Dev", :seeker(:friends), room(11, :b), sulking, waiting),
     person("Edie", :bystander(:nap), room(10, :a), none, none),
   ])
 }

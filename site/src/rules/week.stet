@@ -132,12 +132,11 @@ pub fn sight_in(occupants: [Occupant], room: Room, day: Day, minute: Minute) -> 
   Sight { who, scene: occupants[who].scene_alone(day, minute) }
 }
 
-pub fn Week.who_plays(self, part: Part) -> read Occupant {
-  @occupants[
-    @occupants.find_where(occupant => occupant.person.part == part)
-      else panic("nobody has that part")
-  ]
+pub fn Week.position_of(self, part: Part) -> Size {
+  @occupants.find_where(occupant => occupant.person.part == part) else panic("nobody plays that")
 }
+
+pub fn Week.who_plays(self, part: Part) -> read Occupant { @occupants[@position_of(part)] }
 
 pub fn Week.owner_of(self, desk: Room) -> read Occupant? {
   @occupants.first_where(occupant => occupant.person.plan.desk == desk)

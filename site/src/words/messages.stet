@@ -1,14 +1,12 @@
 // What the washer writes in the soap. A message never names its reader, since that's the puzzle.
 import ../rules/drama { News }
+import ../rules/stories { source_of }
 import ../rules/week { Week }
 
 pub fn message(week: Week, news: News) -> Text {
-  is_secret = news is :secret(_)
-  teller =
-    week.who_plays(if is_secret { :keeper(news.plot()) } else { :seeker(news.plot()) }).person
-  plan = if is_secret { teller.plan } else { teller.new_plan }
-  errand = plan.errand else panic("news is always seen on an errand")
-  (name, room) = (teller.name, errand.room.label())
+  source = source_of(week, news)
+  name = week.occupants[source.sight.who].person.name
+  room = source.errand.room.label()
   match news {
     :secret(:friends) => "{name} is sorry"
     :secret(:job) => "{name} needs the red ledger"
