@@ -159,3 +159,49 @@ aside h3 { color: var(--faint); font-size: 0.8rem; font-weight: 700; letter-spac
 }
 
 .tally { justify-self: start; padding: 0.1rem 0.7rem; border-radius: 1rem; background: var(--ink); color: var(--gold); font-weight: 700 }
+
+/* Friday */
+
+.friday .entries { gap: 0.1rem }
+
+button.story {
+  display: flex;
+  flex: 1;
+  align-items: center;
+  justify-content: start;
+  gap: 0.8rem;
+  padding: 0.4rem;
+  border-radius: 0.4rem;
+  text-align: left;
+
+  .vignette { width: 5.6rem }
+  small { display: block; color: #9c2f45; font-size: 0.85rem }
+  &.mended small { color: #1f6f4b; font-weight: 700 }
+  &:hover { background: #ffc83d55 }
+}
+
+.game dialog {
+  border: var(--outline);
+  background: var(--paper);
+  color: var(--ink);
+
+  > header { display: flex; align-items: center; justify-content: space-between; gap: 1rem }
+}
+
+.game .story-page { width: fit-content; max-width: calc(100vw - 1.5rem) }
+
+/* The sentence wraps to the width of the strips, and doesn't set it. */
+.game .epilogue { width: 0; min-width: 100%; margin: 0.6rem 0 1rem; font-size: 1.05rem; font-style: italic }
+
+.chapters {
+  display: flex;
+  flex-wrap: wrap;
+  justify-content: center;
+  gap: 1.4rem;
+
+  section { width: 15rem }
+  .vignette { width: 100% }
+  .hint { margin-top: -0.6rem }
+  figure { position: relative; margin: 0 }
+  figcaption { position: absolute; top: 0; margin: 0; padding: 0 0.4rem; background: var(--ink); color: var(--paper); font-size: 0.75rem }
+}

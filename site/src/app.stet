@@ -2,6 +2,7 @@
 import widgets/dialog
 import ./game
 import ./views/controls { Controls, ShiftClock }
+import ./views/friday { Friday }
 import ./views/morning { Morning }
 import ./views/notebook { LeadList, NewsList }
 import ./views/stage { Stage }
@@ -23,9 +24,13 @@ view Page() {
       }
     </div>
     <aside>
-      if game.week.seat() is none and not game.week.is_over { <Morning/> }
-      <NewsList/>
-      <LeadList/>
+      if game.week.is_over {
+        <Friday/>
+      } else {
+        if game.week.seat() is none { <Morning/> }
+        <NewsList/>
+        <LeadList/>
+      }
     </aside>
     <dialog.ConfirmDialog/>
   </main>

@@ -4,6 +4,7 @@ import json { Json }
 import storage
 import ./rules/casting { TowerNumber, cast }
 import ./rules/notebook
+import ./rules/stories { stories_of }
 import ./rules/tower { Column }
 import ./rules/week { Move, Week }
 
@@ -19,6 +20,7 @@ live people = cast(@tower_number).people
 pub live tower_number = @saved.value.tower
 pub live week = replay(@saved.value.moves)
 pub live leads = notebook.leads(@week)
+pub live stories = stories_of(@week)
 
 // This is where the washer waits on the roof, while the player makes up their mind.
 pub var aimed_column = Column.d

@@ -21,6 +21,13 @@ pub const two_secrets: List<Move> = [
 
 pub fn lowers(floors: Size) -> List<Move> { List.filled(floors, Move.work(:lower)) }
 
+// Goes home, and then spends this many days glancing at nothing but the bystander in 12A.
+pub fn rest_of_week(days: Size) -> List<Move> {
+  var moves: List<Move> = [:go_home]
+  for _ in 0..days { moves += [:drop(:a), :go_home] }
+  moves
+}
+
 pub fn click_all(tab: BrowserTab, targets: [Str]) {
   for target in targets { tab.click(target) }
 }

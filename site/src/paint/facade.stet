@@ -1,10 +1,24 @@
 // The tower's masonry, and the glass of a window that hasn't been washed.
-import ../rules/tower { Column, Room, top_floor }
+import ../rules/tower { Column, Room, rooms_down, top_floor }
 import ./city { Light }
-import ./layout { pane, street_level, tower_width, window_left, window_top }
-import ./pen { Pen, ink, scatter }
+import ./layout { is_in_view, pane, street_level, tower_width, window_left, window_top }
+import ./pen { Area, Pen, ink, scatter }
 
-pub fn draw_walls(pen: Pen, light: Light) {
+// `draw_glass` fills one window, with the origin at its top left corner.
+pub fn draw_tower(pen: Pen, view: Area, light: Light, time: F64, draw_glass: fn(Room)) {
+  city.draw_sky(pen, view, light, time)
+  draw_walls(pen, light)
+  city.draw_street(pen, view, light, time)
+  for room in Column.all.flat_map(rooms_down) {
+    if not is_in_view(room, view) { continue }
+    pen.at(window_left(room.column), window_top(room.floor), () => {
+      draw_glass(room)
+      draw_frame(pen, room, light)
+    })
+  }
+}
+
+fn draw_walls(pen: Pen, light: Light) {
   draw_roof(pen, light)
   pen.box(0.0, 0.0, tower_width, street_level, light.wall)
   for column in Column.all {
@@ -46,8 +60,7 @@ fn draw_lobby(pen: Pen, light: Light) {
   }
 }
 
-// These two draw with the origin at the top left corner of the glass.
-pub fn draw_frame(pen: Pen, room: Room, light: Light) {
+fn draw_frame(pen: Pen, room: Room, light: Light) {
   pen.line("M0 0h{pane.width}v{pane.height}h-{pane.width}z", width: 6.0)
   pen.flat(-12.0, pane.height + 19.0, pane.width + 24.0, 7.0, "{ink}26")
   pen.box(-12.0, pane.height + 2.0, pane.width + 24.0, 17.0, light.stone)

@@ -1,6 +1,6 @@
 // Where things are in the drawing, whose origin is the top left corner of the tower, and which part
 // of it the camera sees.
-import ../rules/tower { Column, Floor, Room, top_floor }
+import ../rules/tower { Column, Floor, Room, rooms_down, top_floor }
 import ./pen { Area }
 
 pub const pane = Area { x: 0.0, y: 0.0, width: 320.0, height: 200.0 }
@@ -41,6 +41,12 @@ pub fn close_up(room: Room, aspect: F64, covered: F64) -> Camera {
   Camera { x, y: window_top(room.floor) + 112.0, span }
 }
 
+// Frames a window with a little of those around it.
+pub fn neighborhood(room: Room, aspect: F64) -> Camera {
+  x = window_left(room.column) + pane.width / 2.0
+  Camera { x, y: window_top(room.floor) + pane.height / 2.0, span: max(760.0, 520.0 / aspect) }
+}
+
 pub fn ease(from: F64, to: F64, share: F64) -> F64 { from + (to - from) * share }
 
 pub fn Camera.toward(self, goal: Camera, share: F64) -> Camera {
@@ -56,4 +62,8 @@ pub fn column_at(x: F64) -> Column? {
   Column.all.first_where(
     column => (window_left(column) + pane.width / 2.0 - x).abs() <= column_width / 2.0
   )
+}
+
+pub fn room_at(x: F64, y: F64) -> Room? {
+  rooms_down(try column_at(x)).first_where(room => 0.0 <= y - window_top(room.floor) < floor_height)
 }

@@ -1,17 +1,20 @@
 // The large canvas, and the loop that paints it.
 import browser
-import ../comic/shot { shot_at }
+import ../comic/shot { Shot, shot_at, shot_of }
 import ../game
+import ../paint/evening { draw_evening }
 import ../paint/layout { Camera }
 import ../paint/motion { Motion, settled }
-import ../paint/pen { Pen }
-import ../paint/picture { draw_picture }
-import ../rules/tower { Column }
+import ../paint/pen { Area, Pen }
+import ../paint/workday { draw_workday }
+import ../rules/drama { panels_per_scene }
+import ../rules/stories { week_in_room }
+import ./friday
 
 var motion = Motion { camera: layout.whole_tower(1.0) }
 
-live description = match game.week.seat() {
-  some(seat) => "Window {seat.room.label()}. {shot_at(game.week, seat).description()}"
+live description = match closest_shot() {
+  some(near) => "Window {near.room.label()}. {near.description()}"
   none => "The whole tower"
 }
 
@@ -22,14 +25,34 @@ pub view Stage() {
     aria-label={@description}
     class.choosing={game.week.seat() is none}
     on.mount={await animate(element)}
-    on.pointermove={if column_under(event) is some(column) { game.aim_at(column) }}
-    on.click={if column_under(event) is some(column) { game.play(:drop(column)) }}
+    on.pointermove={hover(event)}
+    on.click={click(event)}
   ></canvas>
 }
 
-fn column_under(event: PointerEvent) -> Column? {
+fn closest_shot() -> Shot? {
+  if game.week.seat() is some(seat) { return shot_at(game.week, seat) }
+  room = try friday.attention.zoomed
+  sight = week_in_room(game.week, game.stories, room) else return Shot { room }
+  shot_of(game.week, room, sight, panels_per_scene)
+}
+
+fn point_under(event: PointerEvent) -> (F64, F64) {
   view = @motion.camera.sees(event.width / event.height)
-  layout.column_at(view.x + view.width * event.x / event.width)
+  (view.x + view.width * event.x / event.width, view.y + view.height * event.y / event.height)
+}
+
+fn hover(event: PointerEvent) {
+  if layout.column_at(point_under(event).0) is some(column) { game.aim_at(column) }
+}
+
+fn click(event: PointerEvent) {
+  (x, y) = point_under(event)
+  if game.week.is_over {
+    friday.toggle_zoom(layout.room_at(x, y))
+  } else if layout.column_at(x) is some(column) {
+    game.play(:drop(column))
+  }
 }
 
 fn animate(canvas: HTMLCanvasElement) {
@@ -56,15 +79,19 @@ fn paint(canvas: HTMLCanvasElement, seconds: F64) {
   @motion.advance(seconds, camera, game.week.seat(), game.aimed_column)
   view = @motion.camera.sees(width / height)
   scale = height / view.height
-  pen.at(
-    -view.x * scale,
-    -view.y * scale,
-    () => draw_picture(pen, view, game.week, game.leads, @motion),
-    scale: scale,
-  )
+  pen.at(-view.x * scale, -view.y * scale, () => draw(pen, view), scale: scale)
+}
+
+fn draw(pen: Pen, view: Area) {
+  if game.week.is_over {
+    draw_evening(pen, view, game.week, game.stories, friday.attention, @motion.time)
+  } else {
+    draw_workday(pen, view, game.week, game.leads, @motion)
+  }
 }
 
 fn wanted_camera(aspect: F64) -> Camera {
+  if friday.attention.zoomed is some(room) { return layout.neighborhood(room, aspect) }
   seat = game.week.seat() else return layout.whole_tower(aspect)
 
   // On a wide screen, style.css lays the comic strip over the left quarter of the canvas.

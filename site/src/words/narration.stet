@@ -7,7 +7,7 @@ import ../rules/tower { Day, clock_time, shift_minutes }
 import ../rules/week { Week }
 import ./messages { message }
 
-fn hours(errand: Errand) -> Text { "{clock_time(errand.from)}–{clock_time(errand.until)}" }
+pub fn hours(errand: Errand) -> Text { "{clock_time(errand.from)}–{clock_time(errand.until)}" }
 
 pub fn when_there(presence: Presence) -> Text {
   match presence {

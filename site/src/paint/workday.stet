@@ -1,13 +1,12 @@
-// Puts the whole picture together, from the sky to the glass.
+// The picture on a working day, when the washer knows only the windows that have been washed.
 import ../comic/plots { emblem }
 import ../comic/shot { shot_at }
 import ../rules/logbook { Stop }
 import ../rules/notebook { Lead, is_ahead }
-import ../rules/tower { Column, Room, rooms_down }
+import ../rules/tower { Room }
 import ../rules/week { Week }
 import ../words/messages { message }
 import ../words/narration { when_there }
-import ./city
 import ./facade
 import ./interior { draw_shot }
 import ./layout { is_in_view, pane, window_left, window_top }
@@ -18,19 +17,11 @@ import ./soap
 import ./washer { draw_washer }
 
 // `view` is the part of the drawing to show.
-pub fn draw_picture(pen: Pen, view: Area, week: Week, leads: [Lead], motion: Motion) {
-  light = city.Light.morning
-  city.draw_sky(pen, view, light, motion.time)
-  facade.draw_walls(pen, light)
-  city.draw_street(pen, view, light, motion.time)
-  for room in Column.all.flat_map(rooms_down) {
-    if not is_in_view(room, view) { continue }
-    pen.at(window_left(room.column), window_top(room.floor), () => {
-      draw_window(pen, room, week, motion)
-      draw_note(pen, room, week, motion)
-      facade.draw_frame(pen, room, light)
-    })
-  }
+pub fn draw_workday(pen: Pen, view: Area, week: Week, leads: [Lead], motion: Motion) {
+  facade.draw_tower(pen, view, :morning, motion.time, room => {
+    draw_window(pen, room, week, motion)
+    draw_note(pen, room, week, motion)
+  })
 
   for lead in leads { draw_pins(pen, lead, week) }
   draw_washer(pen, motion)

@@ -1,0 +1,84 @@
+// The end of the week, where the stories are told in full.
+import widgets/dialog
+import ../comic/shot { shot_of }
+import ../game
+import ../paint/evening { Attention }
+import ../rules/drama { panels_per_scene }
+import ../rules/stories { Chapter, Story }
+import ../rules/tower { Room }
+import ../words/endings { chapter_title, epilogue, title, verdict }
+import ../words/narration { hours, tally }
+import ./vignette { Vignette }
+
+pub var attention = Attention {}
+
+// A click moves in on a window, and the next one steps back.
+pub fn toggle_zoom(room: Room?) {
+  @attention.zoomed = if @attention.zoomed is none { room } else { none }
+}
+
+task forget_last_week {
+  restart on game.week.is_over
+
+  @attention = Attention {}
+}
+
+pub view Friday() {
+  <section class="friday">
+    <h2>"Friday evening"</h2>
+    <p class="tally">{tally(game.week)}</p>
+    <p class="hint">
+      "Gold lights trace the news that you carried, and pink ones the news that never arrived. Open a story to read all of it, or choose a window for a closer look."
+    </p>
+    <ul class="entries">
+      for story in game.stories { <StoryEntry story={story}/> }
+    </ul>
+  </section>
+}
+
+view StoryEntry(story: Story) {
+  var is_open = false
+  live last = story.chapters.last() else panic("a story has at least two chapters")
+
+  <li>
+    <button
+      class="plain story"
+      class.mended={story.outcome == :mended}
+      on.click={@is_open = true}
+      on.pointerenter={@attention.spotlight = story.plot}
+      on.pointerleave={@attention.spotlight = none}
+      on.focus={@attention.spotlight = story.plot}
+      on.blur={@attention.spotlight = none}
+    >
+      <Vignette shot={shot_of(game.week, @last.errand.room, @last.sight, panels_per_scene)}/>
+      <span><strong>{title(story.plot)}</strong><small>{verdict(story.outcome)}</small></span>
+    </button>
+    if @is_open { <StoryPage story={story} on.close={@is_open = false}/> }
+  </li>
+}
+
+view StoryPage(story: Story, on.close) {
+  <dialog.Dialog class="story-page" aria-label={title(story.plot)} on.close={on.close()}>
+    <header>
+      <h2>{title(story.plot)}</h2>
+      <button on.click={on.close()}>"Close"</button>
+    </header>
+    <p class="epilogue">{epilogue(game.week, story)}</p>
+    <div class="chapters">
+      for i, chapter in story.chapters key i { <ChapterStrip chapter={chapter}/> }
+    </div>
+  </dialog.Dialog>
+}
+
+view ChapterStrip(chapter: Chapter) {
+  <section>
+    <h3>{chapter_title(chapter.sight.scene)}</h3>
+    <p class="hint">"{chapter.errand.room.label()}, {hours(chapter.errand)}"</p>
+    for beat in 1..=panels_per_scene {
+      <figure>
+        <Vignette shot={shot_of(game.week, chapter.errand.room, chapter.sight, beat)}/>
+        if beat > game.week.log.panels_read(chapter.sight) { <figcaption>"missed"</figcaption> }
+      </figure>
+    }
+  </section>
+}

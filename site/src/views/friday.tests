@@ -1,0 +1,65 @@
+import test_tabs { css, wait }
+import ../playing { lowers, open_game, rest_of_week, two_secrets }
+import ../rules/casting { perfect_moves }
+import ../rules/week { Move }
+
+with test_tabs
+
+// This mends the cat's story on Monday, and then sees one panel of the chess player in 12B.
+const one_good_deed = two_secrets
+  + lowers(4)
+  + [Move.work(:write(:secret(:cat))), :go_home, :drop(:b)]
+  + rest_of_week(3)
+
+test "Friday says how far each story got" {
+  tab = open_game(one_good_deed)
+  expect tab.is_visible("1 of 6 stories mended")
+  expect tab.texts(css(".story strong")) == [
+    "The Red Ledger",
+    "The Torn Photograph",
+    "The Stowaway",
+    "Half a Duet",
+    "Both Sides of the Board",
+    "Something in the Coffee",
+  ]
+  expect tab.texts(css(".story small")) == [
+    "Missed entirely",
+    "Missed entirely",
+    "Mended",
+    "Missed entirely",
+    "Only glimpsed",
+    "You knew, but never told",
+  ]
+}
+
+test "a story's page has all its panels, and marks those that were missed" {
+  tab = open_game(one_good_deed)
+  tab.click(css(".story", showing: "Both Sides"))
+  expect tab.is_visible("Amal is still unbeaten, and Chidi still eats alone.")
+  expect tab.texts(css(".chapters .hint")) == ["12B, 9:00–9:20", "6B, 9:20–9:45"]
+  expect tab.count(css(".chapters canvas")) == 6 and tab.count(css("figcaption")) == 5
+  tab.press("escape")
+  tab.click(css(".story.mended"))
+  expect tab.is_visible("Uri has the cat back, and Emeka has visiting rights.")
+}
+
+test "a perfect week saves a job, by way of an answer" {
+  tab = open_game(perfect_moves(566))
+  expect tab.is_visible("6 of 6 stories mended")
+  tab.click(css(".story", showing: "The Red Ledger"))
+  expect tab.is_visible("Casey got the ledger, and tore up the pink slip. Billie still has a job.")
+  expect tab.texts(css(".chapters .hint"))
+    == ["7A, 9:20–9:35", "3A, 9:35–9:50", "3C, 9:35–9:55", "3C, 9:35–9:55"]
+}
+
+test "a click moves in on a window that was never washed, and another steps back" {
+  tab = open_game(one_good_deed)
+  wait(2s)
+  tab.point_at(css("#tower"), 607.0, 387.0)
+  for expected in ["Window 7E. Ren needs a trumpet by Friday.", "The whole tower"] {
+    tab.pointer_down()
+    tab.pointer_up()
+    wait(1s)
+    expect tab.attribute(css("#tower"), "aria-label") == expected
+  }
+}
