@@ -1,17 +1,27 @@
 // One Drop a Day: a window washer's week on the side of an office tower.
+import icons { Icon }
 import widgets/dialog
+import widgets/tooltips
 import ./game
 import ./views/controls { Controls, ShiftClock }
 import ./views/friday { Friday }
 import ./views/morning { Morning }
+import ./views/new_week { NewWeek }
 import ./views/notebook { LeadList, NewsList }
 import ./views/stage { Stage }
 import ./views/strip { Strip }
 import ./words/narration { narrate }
 
 view Page() {
+  var is_starting_over = false
+
   <main class="game light">
-    <header><h1>"One Drop a Day"</h1></header>
+    <header>
+      <h1>"One Drop a Day"</h1>
+      <ToolButton label="New week" on.press={@is_starting_over = true}>
+        <Icon name={icons.rotate_ccw}/>
+      </ToolButton>
+    </header>
     <div class="stage">
       <Stage/>
       if game.week.seat() is some(seat) {
@@ -26,12 +36,21 @@ view Page() {
     <aside>
       if game.week.is_over {
         <Friday/>
+        <button class="inked next" on.click={@is_starting_over = true}>"Wash another week"</button>
       } else {
         if game.week.seat() is none { <Morning/> }
         <NewsList/>
         <LeadList/>
       }
     </aside>
+    if @is_starting_over { <NewWeek on.close={@is_starting_over = false}/> }
     <dialog.ConfirmDialog/>
+    <tooltips.Tooltips/>
   </main>
+}
+
+view ToolButton(label: Str, children: view(), on.press) {
+  <button class="ghost icon" aria-label={label} data-tip={label} on.click={on.press()}>
+    children()
+  </button>
 }

@@ -36,4 +36,6 @@ pub fn play(move: Move) {
   @saved.change(it => it.moves.push(move))
 }
 
+pub fn start_week(tower: TowerNumber) { @saved.set(Saved { tower }) }
+
 pub fn aim_at(column: Column) { @aimed_column = column }
