@@ -205,3 +205,11 @@ button.story {
   figure { position: relative; margin: 0 }
   figcaption { position: absolute; top: 0; margin: 0; padding: 0 0.4rem; background: var(--ink); color: var(--paper); font-size: 0.75rem }
 }
+
+.game .help {
+  width: 40rem;
+  max-width: calc(100vw - 1.5rem);
+
+  ul { display: grid; gap: 0.6rem; margin: 1rem 0; padding: 0; list-style: none }
+  .hint { margin-top: 0.8rem }
+}

@@ -5,6 +5,8 @@ import widgets/tooltips
 import ./game
 import ./views/controls { Controls, ShiftClock }
 import ./views/friday { Friday }
+import ./views/help { Help }
+import ./views/keys
 import ./views/morning { Morning }
 import ./views/new_week { NewWeek }
 import ./views/notebook { LeadList, NewsList }
@@ -14,12 +16,16 @@ import ./words/narration { narrate }
 
 view Page() {
   var is_starting_over = false
+  var shows_help = false
 
-  <main class="game light">
+  <main class="game light" on.keydown={keys.press(event)}>
     <header>
       <h1>"One Drop a Day"</h1>
       <ToolButton label="New week" on.press={@is_starting_over = true}>
         <Icon name={icons.rotate_ccw}/>
+      </ToolButton>
+      <ToolButton label="How to play" on.press={@shows_help = true}>
+        <Icon name={icons.circle_question_mark}/>
       </ToolButton>
     </header>
     <div class="stage">
@@ -44,6 +50,7 @@ view Page() {
       }
     </aside>
     if @is_starting_over { <NewWeek on.close={@is_starting_over = false}/> }
+    if @shows_help { <Help on.close={@shows_help = false}/> }
     <dialog.ConfirmDialog/>
     <tooltips.Tooltips/>
   </main>
