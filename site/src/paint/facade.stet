@@ -13,7 +13,7 @@ pub fn draw_tower(pen: Pen, view: Area, light: Light, time: F64, draw_glass: fn(
     if not is_in_view(room, view) { continue }
     pen.at(window_left(room.column), window_top(room.floor), () => {
       draw_glass(room)
-      draw_frame(pen, room, light)
+      draw_frame(pen, room, light, time)
     })
   }
 }
@@ -60,16 +60,48 @@ fn draw_lobby(pen: Pen, light: Light) {
   }
 }
 
-fn draw_frame(pen: Pen, room: Room, light: Light) {
+fn draw_frame(pen: Pen, room: Room, light: Light, time: F64) {
   pen.line("M0 0h{pane.width}v{pane.height}h-{pane.width}z", width: 6.0)
   pen.flat(-12.0, pane.height + 19.0, pane.width + 24.0, 7.0, "{ink}26")
   pen.box(-12.0, pane.height + 2.0, pane.width + 24.0, 17.0, light.stone)
   pen.label(room.label(), pane.width / 2.0, pane.height + 11.5, 12.0)
+  seed = seed_of(room)
+  draw_bricks(pen, light, seed)
+  if scatter(seed + 5) < 0.2 {
+    pen.at(304.0, pane.height + 2.0, () => draw_pigeon(pen, time + F64(seed)))
+  }
 }
 
-pub fn draw_grime(pen: Pen, room: Room) {
-  pen.gradient(pane, "#8fb0c2", "#718ba3")
-  seed = room.floor * 50 + Int(room.column) * 10
+fn draw_bricks(pen: Pen, light: Light, seed: Int) {
+  for i in 0..4 {
+    stagger = 9.0 * F64(i % 2)
+    pen.flat(80.0 * F64(i) + 40.0 * scatter(seed + i), 229.0 + stagger, 24.0, 6.0, light.wall)
+    pen.flat(stagger - 42.0, 52.0 * F64(i) + 30.0 * scatter(seed - i), 16.0, 6.0, light.pier)
+  }
+}
+
+fn draw_pigeon(pen: Pen, time: F64) {
+  peck = 30.0 * max((time * 1.5).sin() - 0.8, 0.0)
+  pen.line("M-2 0v-6M3 0v-6")
+  pen.shape("M-11-17q0 13 13 12l19-6l-10-3q-8-10-22-3z", "#9aa3b8")
+  pen.at(-9.0 - peck, peck - 21.0, () => {
+    pen.shape("M-5-1l-6 2l6 2z", "#f09a3e")
+    pen.ball(0.0, 0.0, 6.0, "#7f8aa6")
+    pen.dot(-2.0, -1.0, 1.2, ink)
+  })
+}
+
+fn seed_of(room: Room) -> Int { room.floor * 50 + Int(room.column) * 10 }
+
+// Dirty glass shows only whether someone is in.
+pub fn draw_grime(pen: Pen, room: Room, is_occupied: Bool, time: F64) {
+  pen.gradient(pane, if is_occupied { "#d5d5bc" } else { "#8fb0c2" }, "#7c96ab")
+  seed = seed_of(room)
+  if is_occupied {
+    sway = 170.0 + 70.0 * (time * 0.25 + F64(seed)).sin()
+    pen.patch("M{sway - 34.0} 200v-56q0-30 22-36a28 28 0 1 1 24 0q22 6 22 36v56z", "#3d4a6b59")
+  }
+
   x = 90.0 + 110.0 * scatter(seed)
   pen.patch("M{x} 0h56l-90 200h-56zM{x + 72.0} 0h16l-90 200h-16z", "#ffffff24")
   for i in 1..7 {
