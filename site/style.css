@@ -213,3 +213,52 @@ button.story {
   ul { display: grid; gap: 0.6rem; margin: 1rem 0; padding: 0; list-style: none }
   .hint { margin-top: 0.8rem }
 }
+
+/* On a narrow screen nothing lies over the canvas, and the page scrolls. */
+
+@media (width < 60rem) {
+  .game { display: block; height: auto; min-height: 100dvh }
+  .game > header { padding-block: 0.2rem }
+  .stage { display: flex; flex-direction: column; border-right: 0; border-bottom: var(--outline) }
+  #tower { height: min(60vw, 50svh) }
+  #tower.choosing { height: 58svh }
+
+  .clock, .dock, .strip {
+    position: static;
+    width: 100%;
+    max-width: none;
+    border: 0;
+    border-radius: 0;
+    box-shadow: none;
+  }
+
+  .clock {
+    order: -1;
+    grid-template-columns: auto 1fr;
+    align-items: baseline;
+    font-size: 0.75rem;
+
+    h2 { font-size: 1rem }
+    p { text-align: right }
+    progress { grid-area: 2 / span 2 }
+  }
+
+  .strip {
+    grid-template-columns: repeat(3, minmax(0, 1fr));
+    gap: 0.3rem 0.6rem;
+    padding-top: 0.3rem;
+    border-top: var(--outline);
+    translate: none;
+    rotate: none;
+
+    h3 { grid-column: 1 / -1; font-size: 0.9rem }
+    &.vacant { visibility: visible }
+  }
+
+  /* The buttons mustn't move under a thumb when the sentence above them grows. */
+  .dock p { min-height: 3.9em; font-size: 0.9rem }
+  .dock { padding-top: 0.2rem; gap: 0.2rem }
+  .controls button { font-size: 0.85rem }
+  .controls svg { display: none }
+  .chapters section { width: 8.5rem }
+}

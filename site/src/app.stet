@@ -14,6 +14,13 @@ import ./views/stage { Stage }
 import ./views/strip { Strip }
 import ./words/narration { narrate }
 
+// On a phone, the button that made a move can be a screen below the window where it plays out.
+task keep_stage_in_view {
+  restart on game.week.seat()
+
+  if game.week.seat() is not none { Window.scroll_into_view("stage") }
+}
+
 view Page() {
   var is_starting_over = false
   var shows_help = false
@@ -28,7 +35,7 @@ view Page() {
         <Icon name={icons.circle_question_mark}/>
       </ToolButton>
     </header>
-    <div class="stage">
+    <div class="stage" id="stage">
       <Stage/>
       if game.week.seat() is some(seat) {
         <ShiftClock seat={seat}/>

@@ -36,7 +36,7 @@ pub fn is_in_view(room: Room, view: Area) -> Bool {
 
 // Frames one window and the washer, clear of the share of the canvas that's `covered` on the left.
 pub fn close_up(room: Room, aspect: F64, covered: F64) -> Camera {
-  span = max(330.0 + 700.0 * covered, 420.0 / (1.0 - covered) / aspect)
+  span = max(270.0 + 940.0 * covered, 420.0 / (1.0 - covered) / aspect)
   x = window_left(room.column) + 132.0 - span * aspect * covered / 2.0
   Camera { x, y: window_top(room.floor) + 112.0, span }
 }

@@ -10,6 +10,8 @@ pub view Strip(seat: Stop) {
   <section class="strip" class.vacant={seat.sight is none} aria-label="This window's strip">
     if seat.sight is some(sight) {
       <h3>"{game.week.occupants[sight.who].person.name} in {seat.room.label()}"</h3>
+    } else {
+      <h3>"Nobody in {seat.room.label()}"</h3>
     }
     for beat in 1..=panels_per_scene {
       if seat.sight is some(sight) and beat <= beats_shown(game.week, sight) {
