@@ -68,7 +68,7 @@ fn draw_frame(pen: Pen, room: Room, light: Light, time: F64) {
   seed = seed_of(room)
   draw_bricks(pen, light, seed)
   if scatter(seed + 5) < 0.2 {
-    pen.at(304.0, pane.height + 2.0, () => draw_pigeon(pen, time + F64(seed)))
+    pen.at(318.0, pane.height + 2.0, () => draw_pigeon(pen, time + F64(seed)))
   }
 }
 

@@ -16,7 +16,7 @@ pub fn draw_soap(pen: Pen, words: Str, emblem: Prop, written: F64) {
     }
 
     pen.at(44.0, 180.0, () => draw_prop(pen, emblem), scale: 0.6, turn: -0.12)
-    pen.at(188.0, 182.0, () => pen.label(words, 0.0, 0.0, 14.0, color: "#2f7fb5"), turn: -0.015)
+    pen.at(180.0, 182.0, () => pen.label(words, 0.0, 0.0, 14.0, color: "#2f7fb5"), turn: -0.015)
   })
 }
 

@@ -2,7 +2,7 @@
 import ../comic/plots { emblem }
 import ../comic/shot { shot_at }
 import ../rules/logbook { Stop }
-import ../rules/notebook { Lead, is_ahead }
+import ../rules/notebook { Lead }
 import ../rules/tower { Room, top_floor }
 import ../rules/week { Week, sight_in }
 import ../words/messages { message }
@@ -23,8 +23,11 @@ pub fn draw_workday(pen: Pen, view: Area, week: Week, leads: [Lead], motion: Mot
     draw_note(pen, room, week, motion)
   })
 
-  if week.seat() is none { draw_aim(pen, motion.seat_x) }
-  for lead in leads { draw_pins(pen, lead, week) }
+  if week.seat() is none {
+    draw_aim(pen, motion.seat_x)
+    for lead in leads { draw_pins(pen, lead) }
+  }
+
   draw_washer(pen, motion)
   if week.seat() is some(seat) and seat.sight?.scene is some(:realization(_)) {
     (x, y) = (window_left(seat.room.column), window_top(seat.room.floor))
@@ -76,14 +79,10 @@ fn draw_note(pen: Pen, room: Room, week: Week, motion: Motion) {
   soap.draw_soap(pen, message(week, note.news), emblem(note.news), written)
 }
 
-// From the roof all the pins show, to plan by. In the seat, only those that are still ahead do.
-fn draw_pins(pen: Pen, lead: Lead, week: Week) {
-  is_planning = week.seat() is none
-  (drop, scale) = if is_planning { (pane.height, 1.0) } else { (100.0, 0.45) }
+fn draw_pins(pen: Pen, lead: Lead) {
   for place in lead.whereabouts {
-    if not is_planning and not is_ahead(week, place) { continue }
     x = window_left(place.room.column) + pane.width / 2.0
-    y = window_top(place.room.floor) + drop
-    pen.at(x, y, () => draw_pin(pen, lead.person.look, when_there(place.presence)), scale: scale)
+    y = window_top(place.room.floor) + pane.height
+    pen.at(x, y, () => draw_pin(pen, lead.person.look, when_there(place.presence)))
   }
 }

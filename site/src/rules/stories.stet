@@ -40,7 +40,7 @@ fn has_come_up(week: Week, news: News) -> Bool {
   news is :secret(_) or week.is_delivered(:secret(news.plot()))
 }
 
-// Lists only the scenes that really took place.
+// Leaves out the scenes that the washer's news never brought about.
 fn chapters_of(week: Week, plot: Plot) -> List<Chapter> {
   var chapters: List<Chapter> = [
     chapter(week, :keeper(plot), :reveal(:secret(plot))),

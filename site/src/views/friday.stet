@@ -28,7 +28,7 @@ pub view Friday() {
     <h2>"Friday evening"</h2>
     <p class="tally">{tally(game.week)}</p>
     <p class="hint">
-      "Gold lights trace the news that you carried, and pink ones the news that never arrived. Open a story to read all of it, or choose a window for a closer look."
+      "Gold lights trace the news that you carried, and pink ones the news that never arrived. Open a story to read all of it, or choose a window to zoom in and out."
     </p>
     <ul class="entries">
       for story in game.stories { <StoryEntry story={story}/> }
@@ -71,13 +71,21 @@ view StoryPage(story: Story, on.close) {
 }
 
 view ChapterStrip(chapter: Chapter) {
+  // An ending is the washer's reward, and may not come until after the last shift.
+  live is_ending = chapter.sight.scene is :reunion(_)
+  live panels_caught = if @is_ending {
+    panels_per_scene
+  } else {
+    game.week.log.panels_read(chapter.sight)
+  }
+
   <section>
     <h3>{chapter_title(chapter.sight.scene)}</h3>
     <p class="hint">"{chapter.errand.room.label()}, {hours(chapter.errand)}"</p>
     for beat in 1..=panels_per_scene {
       <figure>
         <Vignette shot={shot_of(game.week, chapter.errand.room, chapter.sight, beat)}/>
-        if beat > game.week.log.panels_read(chapter.sight) { <figcaption>"missed"</figcaption> }
+        if beat > @panels_caught { <figcaption>"missed"</figcaption> }
       </figure>
     }
   </section>

@@ -1,5 +1,5 @@
 import test_tabs { BrowserTab, TestColor, css, wait }
-import ../playing { click_all, open_game, two_secrets }
+import ../playing { click_all, lowers, open_game, rest_of_week, two_secrets }
 import ../rules/week { Move }
 
 with test_tabs
@@ -32,7 +32,7 @@ test "a click on a column drops down it, and a click on the sky does nothing" {
 }
 
 test "a double click on Go home doesn't choose tomorrow's column too" {
-  tab = open_game([Move.drop(:c)] + List.filled(11, Move.work(:lower)))
+  tab = open_game([Move.drop(:c)] + lowers(11))
   wait(2s)
   tab.double_click("Go home")
   expect tab.is_visible("Tuesday morning")
@@ -52,4 +52,31 @@ test "soap shows on the glass for a quarter of an hour" {
   expect has_soap(tab)
   tab.click("Tap")
   expect not has_soap(tab)
+}
+
+// Samples a point of the drawing while the whole tower is in view.
+fn color_on_tower(tab: BrowserTab, x: F64, y: F64) -> TestColor {
+  wait(3s)
+  canvas = tab.bounding_box(css("#tower"))
+  scale = canvas.height / 3800.0
+  tab.color_at(css("#tower"), canvas.width / 2.0 + (x - 1050.0) * scale, (y + 340.0) * scale)
+}
+
+const gold = TestColor { r: 0xff, g: 0xc8, b: 0x3d, a: 255 }
+
+test "the next morning, a diary is pinned to the desk that it names" {
+  // This is the rim of a pin on 1A, which is Uri's desk.
+  is_tapped = each(true, false)
+  tab = open_game(two_secrets + lowers(4))
+  if is_tapped { tab.click("Tap") }
+  click_all(tab, ["Go home", "End the day"])
+  expect (color_on_tower(tab, 228.0, 2990.0) == gold) == is_tapped
+}
+
+test "on Friday, news that arrived starts a gold thread, and news that didn't a pink one" {
+  tab = open_game(two_secrets + lowers(4) + [:work(:write(:secret(:cat)))] + rest_of_week(4))
+
+  // These are the sills of 11D, where the cat was, and 12D, where the ring was.
+  expect color_on_tower(tab, 1430.0, 606.0) == gold
+  expect color_on_tower(tab, 1434.0, 354.0) == TestColor { r: 0xff, g: 0x7d, b: 0x8c, a: 255 }
 }

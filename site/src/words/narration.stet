@@ -61,8 +61,17 @@ fn about_empty_room(week: Week, seat: Stop) -> Text {
     return "Nobody is in, but the soap will last until {clock_time(dry_at)}."
   }
 
+  if just_left(week, seat) is some(sight) {
+    return "{week.occupants[sight.who].person.name} has just left the room."
+  }
+
   owner = week.owner_of(seat.room) else return "Nobody is in."
   "Nobody is in. This is {owner.person.name}'s desk."
+}
+
+fn just_left(week: Week, seat: Stop) -> Sight? {
+  previous = try week.log.stops.get(week.log.stops.size - 2)
+  if seat.deed == :lower { none } else { previous.sight }
 }
 
 fn about_sight(week: Week, seat: Stop, sight: Sight) -> Text {
@@ -77,10 +86,17 @@ fn about_sight(week: Week, seat: Stop, sight: Sight) -> Text {
     :tap => "{name}'s diary for every day: {diary(occupant.plan())}."
     :write(news) if occupant.person.part.plot() == news.plot() => "That's no news to {name}."
     :write(_) => "That doesn't concern {name}."
-    _ if week.log.panels_read(sight) < panels_per_scene =>
-      "Linger to see what {name} does next, or move on."
+    _ if week.log.panels_read(sight) < panels_per_scene => about_half_read_strip(week, name)
     else => about_whole_strip(week, name, sight.scene)
   }
+}
+
+fn about_half_read_strip(week: Week, name: Str) -> Text {
+  if not week.allows(:work(:linger)) {
+    return "There's no time today to see what {name} does next."
+  }
+
+  "Linger to see what {name} does next, or move on."
 }
 
 fn about_whole_strip(week: Week, name: Str, scene: Scene) -> Text {

@@ -31,3 +31,15 @@ test "the first half of a long story says where to look for the second" {
     == "Dev has read it, but there's more to come. New diary: 10B 9:10–9:40, otherwise 11B."
   expect message(week, :answer(:friends)) == "Dev is waiting in 10B"
 }
+
+test "someone who walks out in the middle of a strip is said to have left" {
+  var week = week_with_news()
+  expect line_after(edit week, [Deed.lower] + List.filled(7, Deed.tap))
+    == "Ben has just left the room."
+}
+
+test "lingering isn't suggested when there's no time for it" {
+  var week = week_with_news()
+  expect line_after(edit week, List.filled(26, Deed.linger) + [Deed.lower])
+    == "There's no time today to see what Ben does next."
+}
