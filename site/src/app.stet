@@ -3,6 +3,7 @@ import icons { Icon }
 import widgets/dialog
 import widgets/tooltips
 import ./game
+import ./sound
 import ./views/controls { Controls, ShiftClock }
 import ./views/friday { Friday }
 import ./views/help { Help }
@@ -28,6 +29,9 @@ view Page() {
   <main class="game light" on.keydown={keys.press(event)}>
     <header>
       <h1>"One Drop a Day"</h1>
+      <ToolButton label={if sound.is_muted { "Unmute" } else { "Mute" }} on.press={sound.toggle()}>
+        <Icon name={if sound.is_muted { icons.volume_x } else { icons.volume_2 }}/>
+      </ToolButton>
       <ToolButton label="New week" on.press={@is_starting_over = true}>
         <Icon name={icons.rotate_ccw}/>
       </ToolButton>

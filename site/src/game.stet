@@ -7,6 +7,7 @@ import ./rules/notebook
 import ./rules/stories { stories_of }
 import ./rules/tower { Column }
 import ./rules/week { Move, Week }
+import ./sound
 
 // In this tower, most columns have some news that can be delivered on the day that it's seen.
 const first_tower = 566
@@ -33,7 +34,9 @@ fn replay(moves: [Move]) -> Week {
 
 pub fn play(move: Move) {
   if not @week.allows(move) { return }
+  before = copy @week
   @saved.change(it => it.moves.push(move))
+  sound.play(sound.cue_for(move, before, @week))
 }
 
 pub fn start_week(tower: TowerNumber) { @saved.set(Saved { tower }) }
