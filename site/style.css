@@ -33,7 +33,7 @@ h1 { margin: 0 auto 0 0; font-size: 1.35rem; font-weight: 700; white-space: nowr
 
 .stage { grid-area: stage; position: relative; border-right: var(--outline) }
 
-#tower { display: block; width: 100%; height: 100% }
+.picture, #tower { display: block; width: 100%; height: 100% }
 #tower.choosing { cursor: pointer }
 
 aside {

@@ -78,6 +78,11 @@ fn Occupant.note_being_read(self, day: Day, minute: Minute) -> Note? {
 
 // Says what they're doing now, if they have the room to themselves.
 pub fn Occupant.scene_alone(self, day: Day, minute: Minute) -> Scene {
+  // Only someone in a story can give away its news, and never at their own desk.
+  claim if result is :reveal(news) {
+    @person.part.plot() == news.plot() and @room_at(day, minute) != @plan().desk
+  }
+
   if @note_being_read(day, minute) is some(note) { return :realization(note.news) }
 
   is_at_desk = @room_at(day, minute) == @plan().desk

@@ -70,6 +70,18 @@ pub fn Week.play(edit self, move: Move) {
     @seat() is some(stop) and stop.sight == sight_in(@occupants, stop.room, @day, stop.minute)
   }
 
+  // Even the day's first stop takes time.
+  claim if makes_stop { @minute() >= old @minute() + 1 }
+
+  // News that's written in front of the person it concerns is never lost on them.
+  claim if makes_stop and move is :work(:write(news)) and @seat() is some(stop) {
+    every occupant in @occupants {
+      if news.concerns(occupant.person.part) and occupant.room_at(@day, stop.minute) == stop.room {
+        occupant.reading is not none
+      }
+    }
+  }
+
   // No move swaps anyone for someone with other plans.
   claim @occupants.size == (old @occupants).size
   claim every i in 0..@occupants.size { @occupants[i].person == (old @occupants)[i].person }
@@ -109,11 +121,34 @@ fn Week.go_home(edit self) {
 }
 
 fn pass_time(edit occupants: [Occupant], notes: [Note], day: Day, since: Minute, now: Minute) {
-  for edit occupant in occupants {
-    for minute in since + 1..=now {
-      for note in notes { occupant.notice(note, day, minute) }
+  for edit occupant in occupants { glance_at_glass(edit occupant, notes, day, since, now) }
+}
+
+fn glance_at_glass(edit occupant: Occupant, notes: [Note], day: Day, since: Minute, now: Minute) {
+  claim occupant.person == (old occupant).person
+  claim if has_read_only(old occupant, notes) { has_read_only(occupant, notes) }
+  claim if since < now {
+    every note in notes { not overlooks(occupant, note, day, now) }
+  }
+
+  for minute in since + 1..=now {
+    invariant if minute > since + 1 {
+      every note in notes { not overlooks(occupant, note, day, minute - 1) }
+    }
+
+    for i, note in notes {
+      invariant every earlier in notes[..i] { not overlooks(occupant, earlier, day, minute) }
+
+      occupant.notice(note, day, minute)
     }
   }
+}
+
+spec fn overlooks(occupant: Occupant, note: Note, day: Day, minute: Minute) -> Bool {
+  occupant.reading is none
+    and note.news.concerns(occupant.person.part)
+    and note.is_wet(day, minute)
+    and occupant.person.plan.room_at(minute) == note.room
 }
 
 // Says what's behind a window. Only the two people of one story ever share a room.

@@ -18,16 +18,17 @@ live description = match closest_shot() {
   none => "The whole tower"
 }
 
+// Clicking the picture is a shortcut. The columns and the stories have buttons of their own.
 pub view Stage() {
-  <canvas
-    id="tower"
-    role="img"
-    aria-label={@description}
-    class.choosing={game.week.seat() is none}
-    on.mount={await animate(element)}
-    on.pointermove={hover(event)}
-    on.click={click(event)}
-  ></canvas>
+  <div class="picture" role="presentation" on.pointermove={hover(event)} on.click={click(event)}>
+    <canvas
+      id="tower"
+      role="img"
+      aria-label={@description}
+      class.choosing={game.week.seat() is none}
+      on.mount={await animate(element)}
+    ></canvas>
+  </div>
 }
 
 fn closest_shot() -> Shot? {
