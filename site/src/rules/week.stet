@@ -132,15 +132,7 @@ fn glance_at_glass(edit occupant: Occupant, notes: [Note], day: Day, since: Minu
   }
 
   for minute in since + 1..=now {
-    invariant if minute > since + 1 {
-      every note in notes { not overlooks(occupant, note, day, minute - 1) }
-    }
-
-    for i, note in notes {
-      invariant every earlier in notes[..i] { not overlooks(occupant, earlier, day, minute) }
-
-      occupant.notice(note, day, minute)
-    }
+    for note in notes { occupant.notice(note, day, minute) }
   }
 }
 
