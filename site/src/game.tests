@@ -21,3 +21,10 @@ test "a save that can't be read gives a new week" {
   tab.reload()
   expect tab.is_visible("Monday morning")
 }
+
+test "the week can still be played when nothing can be saved" {
+  tab = open_game([])
+  tab.set_storage_full(true)
+  click_all(tab, ["Column D", "Lower", "Tap"])
+  expect tab.is_visible("Monday 9:05")
+}

@@ -1,3 +1,4 @@
+import ../rules/casting { cast }
 import ../rules/samples { sample_week, week_with_news, work }
 
 fn shown(week: Week) -> Text {
@@ -22,4 +23,13 @@ test "the right reader cheers, and the wrong one shrugs" {
   expect shown(week) == "Edie can only shrug at the soap."
   work(edit week, [:lower])
   expect shown(week) == "Nobody is in."
+}
+
+test "the face in a thought is that of the other person in the story" {
+  people = cast(566).people
+  var week = Week(people)
+  week.play(:drop(:b))
+  acting = shot_at(week, week.seat() else panic("on the roof")).acting else panic("nobody is in")
+  expect people.first_where(person => person.look == acting.look)?.name == "Amal"
+  expect people.first_where(person => person.look == acting.partner_look)?.name == "Chidi"
 }

@@ -33,6 +33,7 @@ const names = """
   Tam Teo Uri Val Wren Yuki Zia
   """
 
+// The game never looks at `route`. The tests follow it, to show that the week can be won.
 pub data Casting { people: List<Person>, route: List<Column> }
 
 // Of the free rooms, `on_route` has those where news may be seen or delivered, in the route's

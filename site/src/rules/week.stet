@@ -176,9 +176,6 @@ pub fn Week.is_delivered(self, news: News) -> Bool {
 pub fn Week.ends_well(self, plot: Plot) -> Bool { plot.news().all(news => @is_delivered(news)) }
 
 pub fn Week.plots(self) -> List<Plot> {
-  @occupants.filter_map(occupant => if occupant.person.part is :keeper(plot) {
-    some(plot)
-  } else {
-    none
-  })
+  parts = @occupants.map(occupant => occupant.person.part)
+  parts.filter(part => part is :keeper(_)).filter_map(part => part.plot())
 }

@@ -50,3 +50,10 @@ test "with a minute left, there's time only to tap" {
   tab.click("Tap")
   expect tab.is_visible("Monday 10:00") and tab.is_disabled("Tap")
 }
+
+test "the clock warns when one more linger would put the first floor out of reach" {
+  tab = open_game([Move.drop(:a)] + List.filled(17, Move.work(:linger)))
+  expect tab.is_visible("24 min left · 22 to reach floor 1") and tab.count(css(".late")) == 0
+  tab.click("Tap")
+  expect tab.count(css(".late")) == 1
+}

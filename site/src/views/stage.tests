@@ -80,3 +80,17 @@ test "on Friday, news that arrived starts a gold thread, and news that didn't a 
   expect color_on_tower(tab, 1430.0, 606.0) == gold
   expect color_on_tower(tab, 1434.0, 354.0) == TestColor { r: 0xff, g: 0x7d, b: 0x8c, a: 255 }
 }
+
+test "dirty glass is lit from behind when someone is in" {
+  // At nine, Ari is in 12A and nobody is in 11A.
+  tab = open_game([])
+  expect color_on_tower(tab, 150.0, 170.0).r > color_on_tower(tab, 150.0, 420.0).r + 30
+}
+
+test "pointing to a story leaves only its own thread" {
+  tab = open_game(two_secrets + lowers(4) + [:work(:write(:secret(:cat)))] + rest_of_week(4))
+  tab.hover(css(".story", showing: "The Stowaway"))
+  expect color_on_tower(tab, 1430.0, 606.0) == gold
+  tab.hover(css(".story", showing: "Half a Duet"))
+  expect color_on_tower(tab, 1430.0, 606.0) != gold
+}
