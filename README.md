@@ -30,26 +30,27 @@ out of nine plots, and the week is saved in your browser as you go.
 
 ## The rules it keeps
 
-These are **proved**, for any cast and any moves, by the claims in site/src/rules.
+These are **proved**, for any cast and any moves, by the claims in site/src/rules. Looking up a room
+in someone's timetable, which the claims share with the code, is only tested.
 
 - **You never move upward within a day.** The seat also keeps to one column, and no day comes again.
-- **Every stop costs whole minutes,** at least one, and none ends after ten.
-- **You can pass on only what you've witnessed.** All three of its panels were watched before it was
-  written. Whoever a stop shows was in that room at that minute, and only the people in a story can
-  give away its news. Which of their scenes plays when is only tested.
+- **Every stop costs whole minutes,** and at least one.
+- **You can pass on only what you've witnessed.** Whatever is written had been shown at three
+  earlier stops, and whoever a stop shows was in that room at that minute. Which scene they're shown
+  in, and which stops count as watching it, are only tested.
 - **People change their plans only when a message concerns them and they're there to read it.** The
   note was really written, on the window of the room that they were in, and hadn't dried. Someone
   who has read nothing keeps to their timetable.
-- **News isn't lost on its reader.** If it's written while they're in the room, they act on it,
-  unless they already have.
+- **News isn't lost on its reader.** If it's written while they're in the room, they read it,
+  unless they already have. What they do next is only tested.
 - A move that isn't allowed changes nothing.
 
 These are **only tested**.
 
-- That the moves above are allowed when they should be, at just those prices.
+- That the moves above are allowed when they should be, at just those prices, and until ten.
 - Which of a story's two people each piece of news concerns.
 - That all six stories can be mended in one week. A test plays all 999 towers to a perfect end.
-- That only the two people of a story ever share a room, and that no two people look the same.
+- That only the two people of a story ever share a room, and that no two people share an outfit.
 - That each secret has a picture in common with its reader's trouble.
 - The notebook, Friday's account of the week, saving, the keys and the phone layout. Page tests read
   back the words and figures, and a few pixels of the drawing.
