@@ -24,6 +24,14 @@ pub fn Stop.is_watching(self) -> Bool { @deed is :lower | :linger }
 
 fn Stop.reveals(self, news: News) -> Bool { @is_watching() and @sight?.scene == :reveal(news) }
 
+// The claims' own account of witnessing. It shares nothing with `Stop.reveals`, so that a slip in
+// one can't change both.
+spec fn shows_a_panel_of(stop: Stop, news: News) -> Bool {
+  (stop.deed == :lower or stop.deed == :linger)
+    and stop.sight is some(sight)
+    and sight.scene == :reveal(news)
+}
+
 spec fn can_follow(earlier: Stop, later: Stop) -> Bool {
   if later.day == earlier.day {
     later.room.column == earlier.room.column
@@ -41,7 +49,7 @@ pub type Logbook { pub readonly stops: List<Stop> }
   }
   // Whatever was written, all three panels of it had been watched first.
   claim every i in 0..@stops.size {
-    if @stops[i].deed is :write(news) { @stops[..i].count(stop => stop.reveals(news)) >= 3 }
+    if @stops[i].deed is :write(news) { @stops[..i].count(stop => shows_a_panel_of(stop, news)) >= 3 }
   }
 
 pub fn Logbook.new() -> Logbook { Logbook { stops: [] } }
@@ -55,6 +63,8 @@ pub fn Logbook.add(edit self, stop: Stop) {
 }
 
 pub fn Logbook.has_witnessed(self, news: News) -> Bool {
+  claim result == (@stops.count(stop => shows_a_panel_of(stop, news)) >= 3)
+
   @stops.count(stop => stop.reveals(news)) >= panels_per_scene
 }
 

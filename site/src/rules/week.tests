@@ -36,6 +36,25 @@ test "half a strip can't be passed on" {
   expect not week.allows(:work(cat_news))
 }
 
+test "watching a keeper at their desk, however long, gives nothing to pass on" {
+  // Ada is back at 1E from 9:20, and the seat gets there at 9:24.
+  var week = sample_week()
+  week.play(:drop(:e))
+  work(edit week, List.filled(11, Deed.lower) + List.filled(5, Deed.linger))
+  expect week.seat()?.sight == Sight { who: 0, scene: :hint(:secret(:cat)) }
+  expect not week.allows(:work(cat_news))
+}
+
+test "a strip that's half read on Monday can be finished on Tuesday" {
+  var week = sample_week()
+  week.play(:drop(:a))
+  work(edit week, [:linger, :tap])
+  expect not week.allows(:work(cat_news))
+  week.play(:go_home)
+  week.play(:drop(:a))
+  expect week.allows(:work(cat_news))
+}
+
 test "news that reaches its reader leads to a reunion" {
   var week = week_with_news()
   work(edit week, [:lower, cat_news])
