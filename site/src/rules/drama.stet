@@ -63,6 +63,10 @@ pub fn News.concerns(self, part: Part) -> Bool {
   // News never matters to someone outside its own story.
   claim if result { part.plot() == @plot() }
 
+  // A seeker is waiting for the secret, and a keeper for the answer.
+  claim if part is :seeker(plot) { result == (self == :secret(plot)) }
+  claim if part is :keeper(plot) { result == (self == :answer(plot)) }
+
   match self {
     :secret(plot) => part == :seeker(plot)
     :answer(plot) => part == :keeper(plot)

@@ -49,7 +49,9 @@ pub type Logbook { pub readonly stops: List<Stop> }
   }
   // Whatever was written, all three panels of it had been watched first.
   claim every i in 0..@stops.size {
-    if @stops[i].deed is :write(news) { @stops[..i].count(stop => shows_a_panel_of(stop, news)) >= 3 }
+    if @stops[i].deed is :write(news) {
+      @stops[..i].count(stop => shows_a_panel_of(stop, news)) >= 3
+    }
   }
 
 pub fn Logbook.new() -> Logbook { Logbook { stops: [] } }

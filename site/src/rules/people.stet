@@ -14,6 +14,13 @@ pub data Errand { room: Room, from: Minute, until: Minute }
 pub data Plan { desk: Room, errand: Errand? = none }
 
 pub fn Plan.room_at(self, minute: Minute) -> Room {
+  // The other claims look rooms up here, so this one says just what the answer is.
+  claim match @errand {
+    some(errand) if minute < errand.from or minute >= errand.until => result == @desk
+    some(errand) => result == errand.room
+    none => result == @desk
+  }
+
   if @errand is some(errand) and errand.from <= minute < errand.until { errand.room } else { @desk }
 }
 
@@ -64,7 +71,21 @@ pub fn Occupant.room_at(self, day: Day, minute: Minute) -> Room {
   // Someone who has read nothing keeps to their own timetable.
   claim if @reading is none { result == @person.plan.room_at(minute) }
 
+  // A reader stays at the glass for three minutes, and keeps to the new plan from then on.
+  claim if @reading is some(reading) {
+    result
+      == if is_at_the_glass(self, day, minute) {
+        reading.note.room
+      } else {
+        @person.new_plan.room_at(minute)
+      }
+  }
+
   if @note_being_read(day, minute) is some(note) { note.room } else { @plan().room_at(minute) }
+}
+
+spec fn is_at_the_glass(occupant: Occupant, day: Day, minute: Minute) -> Bool {
+  occupant.reading is some(reading) and reading.note.day == day and minute - reading.minute < 3
 }
 
 fn Occupant.note_being_read(self, day: Day, minute: Minute) -> Note? {
@@ -76,11 +97,32 @@ fn Occupant.note_being_read(self, day: Day, minute: Minute) -> Note? {
   }
 }
 
+// A keeper gives away the secret on their usual errand, until they're answered. The seeker of a
+// long plot gives away the answer on their new errand, once they've read the secret.
+pub spec fn gives_away(occupant: Occupant, news: News, day: Day, minute: Minute) -> Bool {
+  person = occupant.person
+  match news {
+    :secret(plot) =>
+      person.part == :keeper(plot) and occupant.reading is none and is_out(person.plan, minute)
+    :answer(plot) => person.part == :seeker(plot)
+      and plot.is_long
+      and occupant.reading is not none
+      and is_out(person.new_plan, minute)
+      and not is_at_the_glass(occupant, day, minute)
+  }
+}
+
+spec fn is_out(plan: Plan, minute: Minute) -> Bool { plan.room_at(minute) != plan.desk }
+
 // Says what they're doing now, if they have the room to themselves.
 pub fn Occupant.scene_alone(self, day: Day, minute: Minute) -> Scene {
   // Only someone in a story can give away its news, and never at their own desk.
   claim if result is :reveal(news) {
     @person.part.plot() == news.plot() and @room_at(day, minute) != @plan().desk
+  }
+
+  claim every news: News {
+    (result == :reveal(news)) == gives_away(self, news, day, minute)
   }
 
   if @note_being_read(day, minute) is some(note) { return :realization(note.news) }

@@ -1,7 +1,7 @@
 // A week of descents: which moves are allowed, and what each one does.
 import ./drama { News, Part, Plot }
 import ./logbook { Deed, Logbook, Sight, Stop }
-import ./people { Note, Occupant, Person }
+import ./people { Note, Occupant, Person, gives_away }
 import ./tower { Column, Day, Minute, Room, day_after, shift_minutes, top_floor }
 
 pub type Move = drop(Column) | work(Deed) | go_home
@@ -148,6 +148,15 @@ pub fn sight_in(occupants: [Occupant], room: Room, day: Day, minute: Minute) -> 
   claim match result {
     some(sight) => sight.who < occupants.size and occupants[sight.who].room_at(day, minute) == room
     none => every occupant in occupants { occupant.room_at(day, minute) != room }
+  }
+
+  // A window shows news just when the one person behind it is giving that news away.
+  spec is_alone = occupants.count(occupant => occupant.room_at(day, minute) == room) == 1
+  claim if result is some(sight) {
+    every news: News {
+      (sight.scene == :reveal(news))
+        == (is_alone and gives_away(occupants[sight.who], news, day, minute))
+    }
   }
 
   who = try occupants.find_where(occupant => occupant.room_at(day, minute) == room)
