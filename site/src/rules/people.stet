@@ -31,6 +31,9 @@ pub data Person { name: Text, look: Size, part: Part, plan: Plan, new_plan: Plan
 pub data Note { news: News, room: Room, day: Day, minute: Minute }
 
 pub fn Note.is_wet(self, day: Day, minute: Minute) -> Bool {
+  // Soap lasts a quarter of an hour, and never overnight.
+  claim if day == @day { result == (0 <= minute - @minute < 15) } else { not result }
+
   day == @day and @minute <= minute < @minute + soap_minutes
 }
 

@@ -86,6 +86,14 @@ pub fn Week.play(edit self, move: Move) {
   claim @occupants.size == (old @occupants).size
   claim every i in 0..@occupants.size { @occupants[i].person == (old @occupants)[i].person }
 
+  // Whoever reads a note does so in the minutes that this move takes, on the day it was written.
+  claim every i in 0..@occupants.size {
+    if (old @occupants)[i].reading is none and @occupants[i].reading is some(reading) {
+      reading.note.day == old @day
+        and old @minute() < reading.minute <= (if move == :go_home { 60 } else { @minute() })
+    }
+  }
+
   if not @allows(move) { return }
   match move {
     :drop(column) => @stop_at(Room { column, floor: top_floor }, :lower)
@@ -127,6 +135,10 @@ fn pass_time(edit occupants: [Occupant], notes: [Note], day: Day, since: Minute,
 fn glance_at_glass(edit occupant: Occupant, notes: [Note], day: Day, since: Minute, now: Minute) {
   claim occupant.person == (old occupant).person
   claim if has_read_only(old occupant, notes) { has_read_only(occupant, notes) }
+  claim if (old occupant).reading is none and occupant.reading is some(reading) {
+    reading.note.day == day and since < reading.minute <= now
+  }
+
   claim if since < now {
     every note in notes { not overlooks(occupant, note, day, now) }
   }

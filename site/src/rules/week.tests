@@ -82,6 +82,15 @@ test "soap waits for a reader who is back within a quarter of an hour" {
   expect week.ends_well(:cat) == (taps == 5)
 }
 
+test "soap that's missed on Monday isn't wet again on Tuesday" {
+  // Ben is out from 9:15 until 9:30, which is all the time that this note lasts.
+  var week = week_with_news()
+  work(edit week, [Deed.lower] + List.filled(4, Deed.tap) + [cat_news])
+  expect week.notes[0].is_wet(:monday, 20) and not week.notes[0].is_wet(:tuesday, 20)
+  for move in [Move.go_home, :drop(:c), :go_home] { week.play(move) }
+  expect week.day == :wednesday and not week.ends_well(:cat)
+}
+
 test "an answer seen below its reader has to wait for tomorrow" {
   var week = sample_week()
   week.play(:drop(:b))
