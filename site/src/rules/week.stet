@@ -86,6 +86,15 @@ pub fn Week.play(edit self, move: Move) {
   claim @occupants.size == (old @occupants).size
   claim every i in 0..@occupants.size { @occupants[i].person == (old @occupants)[i].person }
 
+  // What's been read is never forgotten or replaced, so a mended story stays mended.
+  claim every i in 0..@occupants.size {
+    if (old @occupants)[i].reading is some(reading) { @occupants[i].reading == reading }
+  }
+
+  claim every plot: Plot {
+    if old @ends_well(plot) { @ends_well(plot) }
+  }
+
   // Whoever reads a note does so in the minutes that this move takes, on the day it was written.
   claim every i in 0..@occupants.size {
     if (old @occupants)[i].reading is none and @occupants[i].reading is some(reading) {
@@ -135,6 +144,7 @@ fn pass_time(edit occupants: [Occupant], notes: [Note], day: Day, since: Minute,
 fn glance_at_glass(edit occupant: Occupant, notes: [Note], day: Day, since: Minute, now: Minute) {
   claim occupant.person == (old occupant).person
   claim if has_read_only(old occupant, notes) { has_read_only(occupant, notes) }
+  claim if (old occupant).reading is some(reading) { occupant.reading == reading }
   claim if (old occupant).reading is none and occupant.reading is some(reading) {
     reading.note.day == day and since < reading.minute <= now
   }
@@ -191,10 +201,23 @@ pub fn Week.owner_of(self, desk: Room) -> read Occupant? {
 }
 
 pub fn Week.is_delivered(self, news: News) -> Bool {
+  claim result == has_been_read(news, @occupants)
+
   @occupants.any(occupant => occupant.reading?.note.news == news)
 }
 
-pub fn Week.ends_well(self, plot: Plot) -> Bool { plot.news().all(news => @is_delivered(news)) }
+spec fn has_been_read(news: News, occupants: [Occupant]) -> Bool {
+  any occupant in occupants {
+    occupant.reading is some(reading) and reading.note.news == news
+  }
+}
+
+pub fn Week.ends_well(self, plot: Plot) -> Bool {
+  spec is_answered = not plot.is_long or has_been_read(:answer(plot), @occupants)
+  claim result == (has_been_read(:secret(plot), @occupants) and is_answered)
+
+  plot.news().all(news => @is_delivered(news))
+}
 
 pub fn Week.plots(self) -> List<Plot> {
   parts = @occupants.map(occupant => occupant.person.part)

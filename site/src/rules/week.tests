@@ -65,6 +65,20 @@ test "news that reaches its reader leads to a reunion" {
   expect week.seat()?.sight?.scene == :reunion(:cat)
 }
 
+test "news that's written twice is read once, and its story is still mended on Friday" {
+  var week = week_with_news()
+  work(edit week, [:lower, cat_news])
+  for _ in 0..4 {
+    for move in [Move.go_home, :drop(:a)] { week.play(move) }
+    work(edit week, [cat_news, :lower, cat_news])
+  }
+
+  week.play(:go_home)
+  reading = week.who_plays(:seeker(:cat)).reading
+  expect reading?.note.day == :monday and reading?.minute == 11
+  expect week.is_over and week.ends_well(:cat)
+}
+
 test "neither a tap nor news at the wrong window changes anyone's plans" {
   var week = week_with_news()
   work(edit week, [cat_news, :lower, :tap, :lower, cat_news])
