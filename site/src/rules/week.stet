@@ -18,6 +18,12 @@ pub type Week {
   claim every note in @notes {
     any stop in @log.stops { was_written_at(note, stop) }
   }
+  // Everything that was written is in the soap.
+  claim every stop in @log.stops {
+    if stop.deed is :write(_) {
+      any note in @notes { was_written_at(note, stop) }
+    }
+  }
   // Nobody acts on a note that was never written.
   claim every occupant in @occupants { has_read_only(occupant, @notes) }
   claim if @log.stops.last() is some(stop) { Int(stop.day) <= Int(@day) }
@@ -44,6 +50,11 @@ pub fn Week.seat(self) -> Stop? {
 }
 
 pub fn Week.minute(self) -> Minute { @seat()?.minute else 0 }
+
+// Says how far a day has got. Once the washer has gone home, it has run on until ten.
+spec fn time_on(day: Day, week: Week) -> Minute {
+  if week.day == day and not week.is_over { week.minute() } else { 60 }
+}
 
 pub fn Week.allows(self, move: Move) -> Bool {
   seat = @seat() else return move is :drop(_) and not @is_over
@@ -87,20 +98,22 @@ pub fn Week.play(edit self, move: Move) {
   claim every i in 0..@occupants.size { @occupants[i].person == (old @occupants)[i].person }
 
   // What's been read is never forgotten or replaced, so a mended story stays mended.
-  claim every i in 0..@occupants.size {
-    if (old @occupants)[i].reading is some(reading) { @occupants[i].reading == reading }
-  }
-
+  claim nobody_forgot(old @occupants, @occupants)
   claim every plot: Plot {
     if old @ends_well(plot) { @ends_well(plot) }
   }
 
-  // Whoever reads a note does so in the minutes that this move takes, on the day it was written.
-  claim every i in 0..@occupants.size {
-    if (old @occupants)[i].reading is none and @occupants[i].reading is some(reading) {
-      reading.note.day == old @day
-        and old @minute() < reading.minute <= (if move == :go_home { 60 } else { @minute() })
-    }
+  // A reader who walks in on wet soap reads it at once, wherever the washer is by then. Nobody
+  // reads anything outside the minutes that this move takes.
+  claim if old @allows(move) {
+    all_read_on_time(
+      old @occupants,
+      @occupants,
+      @notes,
+      old @day,
+      old @minute(),
+      time_on(old @day, self),
+    )
   }
 
   if not @allows(move) { return }
@@ -138,6 +151,9 @@ fn Week.go_home(edit self) {
 }
 
 fn pass_time(edit occupants: [Occupant], notes: [Note], day: Day, since: Minute, now: Minute) {
+  claim nobody_forgot(old occupants, occupants)
+  claim all_read_on_time(old occupants, occupants, notes, day, since, now)
+
   for edit occupant in occupants { glance_at_glass(edit occupant, notes, day, since, now) }
 }
 
@@ -145,16 +161,30 @@ fn glance_at_glass(edit occupant: Occupant, notes: [Note], day: Day, since: Minu
   claim occupant.person == (old occupant).person
   claim if has_read_only(old occupant, notes) { has_read_only(occupant, notes) }
   claim if (old occupant).reading is some(reading) { occupant.reading == reading }
-  claim if (old occupant).reading is none and occupant.reading is some(reading) {
-    reading.note.day == day and since < reading.minute <= now
-  }
+  claim if (old occupant).reading is none { read_only_between(occupant, day, since, now) }
 
   claim if since < now {
     every note in notes { not overlooks(occupant, note, day, now) }
   }
 
+  claim if (old occupant).reading is none { took_first_chance(occupant, notes, day, since, now) }
+
   for minute in since + 1..=now {
-    for note in notes { occupant.notice(note, day, minute) }
+    invariant if (old occupant).reading is none {
+      took_first_chance(occupant, notes, day, since, minute - 1)
+    }
+
+    spec earlier = occupant.reading
+    for at, note in notes {
+      invariant if earlier is not none { occupant.reading == earlier }
+      invariant if earlier is none and occupant.reading is some(reading) {
+        reading.minute == minute
+      }
+
+      invariant every seen in notes[..at] { not overlooks(occupant, seen, day, minute) }
+
+      occupant.notice(note, day, minute)
+    }
   }
 }
 
@@ -163,6 +193,61 @@ spec fn overlooks(occupant: Occupant, note: Note, day: Day, minute: Minute) -> B
     and note.news.concerns(occupant.person.part)
     and note.is_wet(day, minute)
     and occupant.person.plan.room_at(minute) == note.room
+}
+
+spec fn nobody_forgot(before: [Occupant], after: [Occupant]) -> Bool {
+  after.size == before.size and every i in 0..after.size {
+    before[i].reading is none or after[i].reading == before[i].reading
+  }
+}
+
+spec fn all_read_on_time(
+  before: [Occupant],
+  after: [Occupant],
+  notes: [Note],
+  day: Day,
+  since: Minute,
+  now: Minute,
+) -> Bool {
+  opaque
+  after.size == before.size and every i in 0..after.size {
+    if before[i].reading is none {
+      read_only_between(after[i], day, since, now)
+        and took_first_chance(after[i], notes, day, since, now)
+    }
+  }
+}
+
+spec fn read_only_between(occupant: Occupant, day: Day, since: Minute, now: Minute) -> Bool {
+  reading = occupant.reading else return true
+  reading.note.day == day and since < reading.minute <= now
+}
+
+// Says that by each minute when they could have read a note, they had its news.
+spec fn took_first_chance(
+  occupant: Occupant,
+  notes: [Note],
+  day: Day,
+  since: Int,
+  now: Int,
+) -> Bool {
+  every note in notes {
+    every minute: Minute {
+      if note.day == day
+          and since < minute <= now
+          and is_there_to_read(occupant.person, note, minute) {
+        occupant.reading is some(reading)
+          and reading.note.news == note.news
+          and reading.minute <= minute
+      }
+    }
+  }
+}
+
+spec fn is_there_to_read(person: Person, note: Note, minute: Minute) -> Bool {
+  note.news.concerns(person.part)
+    and person.plan.room_at(minute) == note.room
+    and note.minute <= minute < note.minute + 15
 }
 
 // Says what's behind a window. Only the two people of one story ever share a room.

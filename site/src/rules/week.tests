@@ -96,6 +96,20 @@ test "soap waits for a reader who is back within a quarter of an hour" {
   expect week.ends_well(:cat) == (taps == 5)
 }
 
+test "a reader walks in on wet soap, with the washer further down or gone home, even on Friday" {
+  days_later = each(0, 4)
+  var week = week_with_news()
+  for _ in 0..days_later {
+    for move in [Move.go_home, :drop(:a), :work(:linger), :work(:linger)] { week.play(move) }
+  }
+
+  // The note is finished at 9:25, and Ben is back at 9:30, in the middle of the third lowering.
+  work(edit week, [Deed.lower] + List.filled(7, Deed.linger) + [cat_news, :lower, :lower])
+  expect not week.ends_well(:cat)
+  week.play(each(Move.work(:lower), Move.go_home))
+  expect week.who_plays(:seeker(:cat)).reading?.minute == 30
+}
+
 test "soap that's missed on Monday isn't wet again on Tuesday" {
   // Ben is out from 9:15 until 9:30, which is all the time that this note lasts.
   var week = week_with_news()
