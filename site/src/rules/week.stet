@@ -45,11 +45,18 @@ pub fn Week.new(people: [Person]) -> Week {
 
 // Gives the stop where the seat hangs. It's none on the roof, and once the week is over.
 pub fn Week.seat(self) -> Stop? {
+  claim result
+    == if not @is_over and @log.stops.last()?.day == @day { @log.stops.last() } else { none }
+
   stop = try @log.stops.last()
   if stop.day == @day and not @is_over { stop } else { none }
 }
 
-pub fn Week.minute(self) -> Minute { @seat()?.minute else 0 }
+pub fn Week.minute(self) -> Minute {
+  claim if @seat() is some(seat) { result == seat.minute } else { result == 0 }
+
+  @seat()?.minute else 0
+}
 
 // Says how far a day has got. Once the washer has gone home, it has run on until ten.
 spec fn time_on(day: Day, week: Week) -> Minute {
@@ -76,13 +83,24 @@ pub fn Week.play(edit self, move: Move) {
   claim @log.stops.size == (old @log).stops.size + (if makes_stop { 1 } else { 0 })
   claim @log.stops[..(old @log).stops.size] == (old @log).stops
 
-  // That stop records what is really behind its window at that minute.
+  // That stop is the one that was asked for, at the price that README.md lists.
+  claim if makes_stop {
+    @seat() is some(stop) and carries_out(move, old @seat(), stop)
+  }
+
+  // It records what is really behind its window at that minute.
   claim if makes_stop {
     @seat() is some(stop) and stop.sight == sight_in(@occupants, stop.room, @day, stop.minute)
   }
 
   // Even the day's first stop takes time.
   claim if makes_stop { @minute() >= old @minute() + 1 }
+
+  // Only going home ends a day. It leads to the next morning's roof, or on Friday to the end.
+  claim if makes_stop { @day == old @day }
+  claim if old @allows(move) and move == :go_home {
+    @seat() is none and @is_over == (old @day == :friday) and Int(@day) == min(Int(old @day) + 1, 4)
+  }
 
   // News that's written in front of the person it concerns is never lost on them.
   claim if makes_stop and move is :work(:write(news)) and @seat() is some(stop) {
@@ -125,6 +143,22 @@ pub fn Week.play(edit self, move: Move) {
       @stop_at(Room { ..seat.room, floor }, deed)
     }
     :go_home => @go_home()
+  }
+}
+
+spec fn carries_out(move: Move, from: Stop?, stop: Stop) -> Bool {
+  seat = from
+    else return move == :drop(stop.room.column)
+      and stop.deed == :lower
+      and stop.room.floor == 12
+      and stop.minute == 2
+
+  (floors_down, minutes) = (seat.room.floor - stop.room.floor, stop.minute - seat.minute)
+  move == :work(stop.deed) and stop.room.column == seat.room.column and match stop.deed {
+    :lower => floors_down == 1 and minutes == 2
+    :linger => floors_down == 0 and minutes == 2
+    :tap => floors_down == 0 and minutes == 1
+    :write(_) => floors_down == 0 and minutes == 3
   }
 }
 
