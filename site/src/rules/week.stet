@@ -40,6 +40,13 @@ spec fn has_read_only(occupant: Occupant, notes: [Note]) -> Bool {
 }
 
 pub fn Week.new(people: [Person]) -> Week {
+  // A week begins on Monday's roof, with nothing seen and nothing read.
+  claim result.day == :monday and not result.is_over and result.log.stops.is_empty()
+  claim result.occupants.size == people.size
+  claim every i, occupant in result.occupants {
+    occupant.person == people[i] and occupant.reading is none
+  }
+
   Week { occupants: people.map(person => Occupant(person)) }
 }
 
@@ -64,6 +71,13 @@ spec fn time_on(day: Day, week: Week) -> Minute {
 }
 
 pub fn Week.allows(self, move: Move) -> Bool {
+  // Without this, a week that refused every move would meet the claims of `play`.
+  claim match move {
+    :drop(_) => result == (@seat() is none and not @is_over)
+    :go_home => result == (@seat() is not none)
+    :work(deed) => result == (@seat() is some(stop) and can_be_done(deed, stop, @log))
+  }
+
   seat = @seat() else return move is :drop(_) and not @is_over
   :work(deed) = move else return move == :go_home
   if seat.minute + deed.minutes() > shift_minutes { return false }
@@ -72,6 +86,16 @@ pub fn Week.allows(self, move: Move) -> Bool {
     :lower => seat.room.floor > 1
     :linger | :tap => true
     :write(news) => @log.has_witnessed(news)
+  }
+}
+
+spec fn can_be_done(deed: Deed, seat: Stop, log: Logbook) -> Bool {
+  minutes_left = 60 - seat.minute
+  match deed {
+    :lower => minutes_left >= 2 and seat.room.floor != 1
+    :linger => minutes_left >= 2
+    :tap => minutes_left >= 1
+    :write(news) => minutes_left >= 3 and log.has_witnessed(news)
   }
 }
 
