@@ -27,6 +27,16 @@ pub type Week {
   // Nobody acts on a note that was never written.
   claim every occupant in @occupants { has_read_only(occupant, @notes) }
   claim if @log.stops.last() is some(stop) { Int(stop.day) <= Int(@day) }
+  // This binds any method that's added later, such as an undo, as well as `play`.
+  claim every method { keeps_the_past(old self, self) }
+
+spec fn keeps_the_past(before: Week, after: Week) -> Bool {
+  Int(after.day) >= Int(before.day)
+    and (after.is_over or not before.is_over)
+    and after.log.stops.size >= before.log.stops.size
+    and after.log.stops[..before.log.stops.size] == before.log.stops
+    and nobody_forgot(before.occupants, after.occupants)
+}
 
 spec fn was_written_at(note: Note, stop: Stop) -> Bool {
   stop.deed == :write(note.news)
