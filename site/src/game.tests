@@ -10,6 +10,24 @@ test "a reload neither loses the day nor gives any of it back" {
   expect tab.is_visible("Monday 9:05")
 }
 
+// This is written out as a browser holds it, since the other tests encode with today's code.
+const old_save = """
+  \{"tower": 999, "moves": [
+    \{"drop": "a"}, \{"work": "lower"}, \{"work": "lower"}, \{"work": "lower"},
+    \{"work": "linger"}, \{"work": "linger"}, \{"work": "linger"}, "go_home",
+    \{"drop": "e"}, \{"work": "tap"}, \{"work": "lower"},
+    \{"work": \{"write": \{"secret": "birthday"}}}
+  ]}
+  """
+
+test "a week that the first version saved opens at the same window, among the same people" {
+  tab = open_game([])
+  tab.store(:local, "week", old_save)
+  tab.reload()
+  expect tab.is_visible("Tuesday 9:08") and tab.is_visible("Amal in 11E")
+  expect tab.is_visible("Amal has read it, and this story will end well!")
+}
+
 test "a saved move that breaks the rules is passed over" {
   tab = open_game([:drop(:a), :work(:lower), :drop(:b), :work(:write(:secret(:cat)))])
   expect tab.is_visible("Monday 9:04")

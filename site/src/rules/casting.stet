@@ -1,4 +1,5 @@
-// Fills a tower with people and stories. The same number always gives the same tower.
+// Fills a tower with people and stories. The same number always gives the same tower. Saved weeks
+// rely on that, so casting.tests keeps a fingerprint of every one.
 //
 // So that every story can be brought to a happy end in one week, the caster first picks a route of
 // five columns. It then lays each story out along that route, in the order that the news has to

@@ -1,3 +1,5 @@
+import codec
+import sha256
 import ./drama { News }
 import ./week { Move, Week }
 
@@ -81,4 +83,45 @@ test "no two people share a name or an outfit" (number: TowerNumber) {
 
 test "a number always gives the same tower, and another number gives another" {
   expect cast(7) == cast(7) and cast(7) != cast(8)
+}
+
+// A save holds only a tower's number, so these were recorded from the casting that players have. If
+// one changes, their saved weeks will replay among other people. Don't record it again: give the
+// new casting numbers of its own.
+test fingerprint {
+  1, 100   => "e5ca7eda4a1ad9f2"
+  101, 200 => "81d465090c483565"
+  201, 300 => "25df41b41f517774"
+  301, 400 => "88167e66820bc5bc"
+  401, 500 => "40df4e11b6d89e88"
+  501, 600 => "a326ef33246b5490"
+  601, 700 => "57fef3e311799b46"
+  701, 800 => "6d6cbee5b830e2ef"
+  801, 900 => "2942d1a45f683910"
+  901, 999 => "6095d5aae11b389f"
+}
+
+fn fingerprint(first: TowerNumber, last: TowerNumber) -> Text {
+  var hash = sha256.Sha256()
+  for number in first..=last {
+    for person in cast(number).people { hash.add("{number}: {describe(person)}\n") }
+  }
+
+  codec.hex(hash.digest()[..8])
+}
+
+// This is spelled out, so that renaming or adding a field leaves the fingerprints alone.
+fn describe(person: Person) -> Text {
+  part = match person.part {
+    :keeper(plot) => "keeps {plot.name}"
+    :seeker(plot) => "seeks {plot.name}"
+    :bystander(pastime) => "enjoys {pastime.name}"
+  }
+
+  "{person.name} {person.look} {part}, {timetable(person.plan)}, {timetable(person.new_plan)}"
+}
+
+fn timetable(plan: Plan) -> Text {
+  errand = plan.errand else return plan.desk.label()
+  "{plan.desk.label()} {errand.room.label()} {errand.from}-{errand.until}"
 }
