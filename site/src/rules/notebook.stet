@@ -14,6 +14,13 @@ pub fn carried_news(week: Week) -> List<Witnessed> {
     week.log.has_witnessed(item.news) and not week.is_delivered(item.news)
   }
 
+  // This list is the player's only way to write, so it leaves nothing out.
+  claim every news: News {
+    if week.log.has_witnessed(news) and not week.is_delivered(news) {
+      any item in result { item.news == news }
+    }
+  }
+
   var carried = List<Witnessed>()
   for stop in week.log.stops {
     sight = stop.sight else continue

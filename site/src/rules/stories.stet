@@ -15,6 +15,8 @@ pub data Thread { from: Room, to: Room, is_delivered: Bool }
 pub data Story { key plot: Plot, outcome: Outcome, chapters: List<Chapter>, threads: List<Thread> }
 
 pub fn stories_of(week: Week) -> List<Story> {
+  claim every story in result { (story.outcome == :mended) == week.ends_well(story.plot) }
+
   week.plots().map(plot => Story {
     plot,
     outcome: outcome_of(week, plot),
