@@ -1,0 +1,115 @@
+// Whole weeks in real towers, for what no claim reaches: the words and pictures that follow a move.
+import random
+import ./comic/shot { beats_shown, shot_at }
+import ./rules/casting { TowerNumber, cast }
+import ./rules/logbook { Deed }
+import ./rules/notebook { carried_news, leads }
+import ./rules/tower { Column }
+import ./rules/week { Move, Week }
+import ./words/narration { narrate, recap }
+
+// Moves that were wholly random would hardly ever deliver anything. So this washer tends to stay
+// for a secret, and to write where its reader will be at some time of the day.
+fn next_move(week: Week, edit rng: random.Rng) -> Move {
+  seat = week.seat() else return :drop(Column.all[rng.below(5)])
+  if seat.deed is :write(_) and seat.sight is none and rng.below(3) == 0 { return :go_home }
+
+  var deeds: List<Deed> = [:lower, :lower, :linger, :tap]
+  if seat.sight?.scene is some(:reveal(news)) and not week.log.has_witnessed(news) {
+    deeds += List.filled(20, Deed.linger)
+  }
+
+  for item in carried_news(week) {
+    for occupant in week.occupants {
+      plan = occupant.person.plan
+      comes_here = plan.desk == seat.room or plan.errand?.room == seat.room
+      if comes_here and item.news.concerns(occupant.person.part) {
+        deeds += List.filled(4, Deed.write(item.news))
+      }
+    }
+
+    if rng.below(8) == 0 { deeds.push(:write(item.news)) }
+  }
+
+  deed = rng.choice(deeds.filter(choice => week.allows(:work(choice)))) else return :go_home
+  :work(deed)
+}
+
+fn play_week(number: TowerNumber, after_move: fn(Week, Week)) {
+  var rng = random.new(number), week = Week(cast(number).people)
+  while not week.is_over {
+    before = copy week
+    week.play(next_move(week, edit rng))
+    after_move(before, week)
+  }
+}
+
+test "the player is told of each reading by the move in which it happens, and of no other" {
+  set_time_limit(120s)
+  var at_the_window = 0, above = 0, after_hours = 0
+  for number in 1..=300 {
+    play_week(number, (before, week) => {
+      line = if week.seat() is some(seat) { narrate(week, seat) } else { recap(week, before.day) }
+      for i, occupant in week.occupants {
+        name = occupant.person.name
+        is_new = occupant.reading != before.occupants[i].reading
+        is_above = is_new and week.seat() is some(seat) and occupant.reading?.note.room != seat.room
+        expect line.contains("Above you, {name} has read") == is_above
+        if occupant.reading is none { expect not line.contains("{name} has read") }
+        if is_above {
+          above += 1
+        } else if is_new and week.seat() is none {
+          after_hours += 1
+          expect line.contains(name)
+        } else if is_new {
+          at_the_window += 1
+          expect line.starts_with("{name} has read it")
+        }
+      }
+    })
+  }
+
+  expect at_the_window >= 10 and above >= 10 and after_hours >= 10
+}
+
+test "the notebook has only news whose strip was shown whole, and people who were seen or have read" {
+  set_time_limit(120s)
+  for number in 301..=400 {
+    play_week(number, (_, week) => {
+      carried = carried_news(week)
+      expect Set.of(carried.map(item => item.news)).size == carried.size
+      expect carried.all(item => beats_shown(week, item.sight) == 3)
+      for lead in leads(week) {
+        has_read = week.occupants[lead.sight.who].reading is not none
+        stops = week.log.stops.filter(stop => stop.sight?.who == lead.sight.who)
+        for place in lead.whereabouts {
+          if place.presence is :seen_at(minute) {
+            expect stops.any(stop => stop.room == place.room and stop.minute == minute)
+          } else {
+            expect has_read or stops.any(stop => stop.deed == :tap)
+          }
+        }
+      }
+    })
+  }
+}
+
+test "nobody is shown relieved or reunited before their news has come, or worried after it" {
+  set_time_limit(120s)
+  for number in 401..=700 {
+    play_week(number, (_, week) => {
+      seat = week.seat() else return
+      sight = seat.sight else return
+      occupant = week.occupants[sight.who]
+      expect shot_at(week, seat).description().starts_with("{occupant.person.name} ")
+      match sight.scene {
+        :reunion(plot) | :relief(plot) => expect week.ends_well(plot)
+        :realization(news) => expect occupant.reading?.note.news == news
+        :worry(plot) => expect not week.is_delivered(:secret(plot))
+        :hint(news) | :reveal(news) =>
+          expect news is :secret(_) or week.is_delivered(:secret(news.plot()))
+        :idle(pastime) => expect occupant.person.part == :bystander(pastime)
+      }
+    })
+  }
+}
