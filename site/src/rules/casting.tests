@@ -60,10 +60,8 @@ fn rooms_of(plan: Plan) -> List<Room> {
   if plan.errand is some(errand) { [plan.desk, errand.room] } else { [plan.desk] }
 }
 
-test "left alone nobody meets, and news brings together only the people of one story" (
-  number: TowerNumber,
-) {
-  people = cast(number).people
+test "left alone nobody meets, and news brings together only the people of one story" {
+  people = cast(each(1..=999)).people
   for i, one in people {
     for other in people[..i] {
       expect not rooms_of(one.plan).any(room => rooms_of(other.plan).has(room))
@@ -74,11 +72,22 @@ test "left alone nobody meets, and news brings together only the people of one s
   }
 }
 
-test "no two people share a name or an outfit" (number: TowerNumber) {
-  people = cast(number).people
+test "no two people share a name or an outfit" {
+  people = cast(each(1..=999)).people
   expect people.size == 34
   expect Set.of(people.map(person => person.name)).size == 34
   expect Set.of(people.map(person => person.look % outfit_count)).size == 34
+}
+
+// The claims take any cast, so they don't know that a story has just two people.
+test "each of a tower's six stories has one keeper and one seeker, and two need an answer" {
+  parts = cast(each(1..=999)).people.map(person => person.part)
+  plots = Plot.all.filter(plot => parts.any(part => part.plot() == plot))
+  expect plots.size == 6 and plots.count(plot => plot.is_long) == 2
+  for plot in plots {
+    expect parts.count(part => part == :keeper(plot)) == 1
+    expect parts.count(part => part == :seeker(plot)) == 1
+  }
 }
 
 test "a number always gives the same tower, and another number gives another" {
