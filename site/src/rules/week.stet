@@ -36,6 +36,7 @@ spec fn keeps_the_past(before: Week, after: Week) -> Bool {
     and after.log.stops.size >= before.log.stops.size
     and after.log.stops[..before.log.stops.size] == before.log.stops
     and nobody_forgot(before.occupants, after.occupants)
+    and every i, occupant in after.occupants { occupant.person == before.occupants[i].person }
 }
 
 spec fn was_written_at(note: Note, stop: Stop) -> Bool {
