@@ -114,6 +114,9 @@ pub fn Week.play(edit self, move: Move) {
   spec makes_stop = old @allows(move) and move != :go_home
   claim if not old @allows(move) { identical(self, old self) }
 
+  // A save is replayed at each visit, so a move that panicked would do so every time.
+  claim never panics
+
   // The log is never rewritten, and each deed adds just one stop to it.
   claim @log.stops.size == (old @log).stops.size + (if makes_stop { 1 } else { 0 })
   claim @log.stops[..(old @log).stops.size] == (old @log).stops
