@@ -4,6 +4,7 @@ import ./comic/shot { beats_shown, shot_at }
 import ./rules/casting { TowerNumber, cast }
 import ./rules/logbook { Deed }
 import ./rules/notebook { carried_news, leads }
+import ./rules/stories { stories_of }
 import ./rules/tower { Column }
 import ./rules/week { Move, Week }
 import ./words/narration { narrate, recap }
@@ -61,6 +62,10 @@ test "the player is told of each reading by the move in which it happens, and of
         } else if is_new and week.seat() is none {
           after_hours += 1
           expect line.contains(name)
+
+          // Friday has no morning after to show that line, so there the story's outcome tells.
+          story = stories_of(week).first_where(told => told.plot == occupant.person.part.plot())
+          expect story?.outcome == :mended or story?.outcome == :half_mended
         } else if is_new {
           at_the_window += 1
           expect line.starts_with("{name} has read it")
