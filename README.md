@@ -30,30 +30,47 @@ out of nine plots, and the week is saved in your browser as you go.
 
 ## The rules it keeps
 
-These are **proved**, for any cast and any moves, by the claims in site/src/rules. Looking up a room
-in someone's timetable, which the claims share with the code, is only tested.
+These are **proved**, for any cast and any moves, by the claims in site/src/rules. Where a claim
+calls the game's own code, as it does to look up a timetable, that code has a claim of its own.
 
 - **You never move upward within a day.** The seat also keeps to one column, and no day comes again.
-- **Every stop costs whole minutes,** and at least one.
-- **You can pass on only what you've witnessed.** Whatever is written had been shown at three
-  earlier stops, and whoever a stop shows was in that room at that minute. Which scene they're shown
-  in, and which stops count as watching it, are only tested.
-- **People change their plans only when a message concerns them and they're there to read it.** The
-  note was really written, on the window of the room that they were in, and hadn't dried. Someone
-  who has read nothing keeps to their timetable.
-- **News isn't lost on its reader.** If it's written while they're in the room, they read it,
-  unless they already have. What they do next is only tested.
-- A move that isn't allowed changes nothing.
+- **Every stop costs whole minutes,** just as many as the table above says. A drop costs two.
+- **Each move does what was asked.** A drop starts on floor 12 of the chosen column, lowering goes
+  down one floor, the other deeds stay at the window, and what's written is the news that was
+  chosen. Only going home ends a day. It leads to the next morning, or on Friday ends the week.
+- **A move is allowed just when it should be:** a drop from the roof, going home from the seat, and
+  a deed if it will be done by ten, with a floor to lower to or witnessed news to write. Any other
+  move changes nothing, and no move makes the week's rules panic.
+- **You can pass on only what you've witnessed.** Whatever is written was given away at three
+  earlier stops, as you lowered or lingered. A window gives news away just when its teller is alone
+  there, out on their errand, so a hint at a desk never counts. An answer is given away only by
+  someone who has read the secret.
+- **People change their plans only when a message concerns them and they're there to read it.** A
+  secret concerns its story's seeker, and an answer its keeper. The note was really written, on the
+  window of the room that they were in, on that same day and under 15 minutes before. Someone who
+  has read nothing keeps to their timetable. A reader stays at the glass for three minutes, and then
+  keeps to their new one.
+- **News isn't lost on its reader.** They read it in the first minute that they're in a room with
+  wet soap that concerns them, unless they already have. That holds until ten, whether you're at the
+  window, have moved on or have gone home.
+- **News stays read, so a mended story stays mended.** It's mended just when its secret has been
+  read, and any answer too. Friday's account gives a story that outcome then, and only then.
+- The news that you carry is all that you've witnessed and nobody has read, and no more.
 
-These are **only tested**.
+The proofs stop at the value of a week. They don't cover the casting that feeds it, the saving and
+replaying of its moves, or anything that the page shows. These are **only tested**.
 
-- That the moves above are allowed when they should be, at just those prices, and until ten.
-- Which of a story's two people each piece of news concerns.
+- That each button and key asks for the right move, and that a reload replays the same week.
+- That a tower's number still means the same people. A test has a fingerprint of all 999 casts, and
+  another opens a save that's written out by hand.
+- That in all 999 towers, each of six stories has one keeper and one seeker, only those two ever
+  share a room, and no two people share an outfit.
 - That all six stories can be mended in one week. A test plays all 999 towers to a perfect end.
-- That only the two people of a story ever share a room, and that no two people share an outfit.
+- Which scene plays when no news is being given away, that you're told of each reading, and that
+  the notebook knows only the whereabouts that you've learned. Tests play hundreds of whole weeks.
 - That each secret has a picture in common with its reader's trouble.
-- The notebook, Friday's account of the week, saving, the keys and the phone layout. Page tests read
-  back the words and figures, and a few pixels of the drawing.
+- The rest of the notebook and of Friday's account, including that it lists every story, and the
+  phone layout. Page tests read back the words and figures, and a few pixels of the drawing.
 
 The rest of the drawing was checked by eye. Tests check when a chime is chosen, but nobody has
 listened to the sounds.
@@ -63,7 +80,8 @@ listened to the sounds.
 - Friday has a descent like any other day, and the facade is shown after it.
 - A story is mended once its last message is read, even if the two can't meet until after Friday's
   shift. No story runs out before Friday.
-- Soap that's still wet can be read after you've moved on, or gone home. You're told when it is.
+- Soap that's still wet can be read after you've moved on, or gone home. You're told when it is,
+  except after Friday's shift, when it shows only in how the story ends.
 
 ## The code
 
@@ -77,6 +95,7 @@ listened to the sounds.
 | game.stet | The state. It saves only a tower's number and the moves, and replays them |
 
 A change to rules/casting.stet changes what each number means, and so any week that's been saved.
+The fingerprints in rules/casting.tests then fail. Give a new casting new numbers, and leave those be.
 
 The page uses Stet's look, icons, dialog, tooltips and shortcuts. It leaves toasts, since what a move
 achieved should stay on screen until the next one. It also leaves extra/zoomable, which would
