@@ -30,8 +30,9 @@ out of nine plots, and the week is saved in your browser as you go.
 
 ## The rules it keeps
 
-These are **proved**, for any cast and any moves, by the claims in site/src/rules. Where a claim
-calls the game's own code, as it does to look up a timetable, that code has a claim of its own.
+These are **proved**, for any cast and any moves, by the claims in site/src/rules. Each helper that
+they rest on, such as the one that looks up a timetable, has a claim of its own. Which plots need an
+answer is taken from the game's own table.
 
 - **You never move upward within a day.** The seat also keeps to one column, and no day comes again.
 - **Every stop costs whole minutes,** just as many as the table above says. A drop costs two.
