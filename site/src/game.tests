@@ -1,5 +1,5 @@
 import test_tabs
-import ./playing { click_all, open_game }
+import ./playing { click_all, lowers, open_game }
 
 with test_tabs
 
@@ -45,4 +45,13 @@ test "the week can still be played when nothing can be saved" {
   tab.set_storage_full(true)
   click_all(tab, ["Column D", "Lower", "Tap"])
   expect tab.is_visible("Monday 9:05")
+}
+
+test "going home in a tab that slept through Monday's end doesn't throw away Tuesday" {
+  monday = [Move.drop(:a)] + lowers(11)
+  tab = open_game(monday)
+  newer = Saved { moves: monday + [:go_home, :drop(:d)] }
+  tab.store(:local, "week", json.encode(newer), is_heard: false)
+  tab.click("Go home")
+  expect tab.is_visible("Tuesday 9:02")
 }
