@@ -1,5 +1,5 @@
-import test_tabs
-import ./playing { click_all, lowers, open_game }
+import test_tabs { css }
+import ./playing { click_all, lowers, open_game, rest_of_week, two_secrets }
 
 with test_tabs
 
@@ -54,4 +54,27 @@ test "going home in a tab that slept through Monday's end doesn't throw away Tue
   tab.store(:local, "week", json.encode(newer), is_heard: false)
   tab.click("Go home")
   expect tab.is_visible("Tuesday 9:02")
+}
+
+// Each of these is a screen, and presses on it that change the save.
+const ways_to_save: List<(List<Move>, List<Text>)> = [
+  ([], ["Column A"]),
+  (two_secrets, ["Lower"]),
+  (two_secrets, ["Write: Zia has found a ring"]),
+  (two_secrets, ["Go home", "End the day"]),
+  ([], ["New week", "Start"]),
+  (two_secrets + rest_of_week(4), ["Wash another week", "Retry 566"]),
+]
+
+test "no press changes a week that its tab hasn't shown, and the tab catches up instead" {
+  (shown, presses) = each(ways_to_save)
+  newer = json.encode(each(Saved { moves: [:drop(:b)] }, Saved { tower: 1, moves: shown }))
+  tab = open_game(shown)
+  tab.store(:local, "week", newer, is_heard: false)
+  for press in presses { tab.click(press) }
+  expect tab.stored(:local, "week") == newer
+
+  caught_up = tab.texts(css(".stage, aside"))
+  tab.reload()
+  expect tab.texts(css(".stage, aside")) == caught_up
 }
