@@ -35,10 +35,22 @@ fn replay(moves: [Move]) -> Week {
 pub fn play(move: Move) {
   if not @week.allows(move) { return }
   before = copy @week
-  @saved.change(it => it.moves.push(move))
-  sound.play(sound.cue_for(move, before, @week))
+  if save(Saved { ..@saved.value, moves: @saved.value.moves + [move] }) {
+    sound.play(sound.cue_for(move, before, @week))
+  }
 }
 
-pub fn start_week(tower: TowerNumber) { @saved.set(Saved { tower }) }
+pub fn start_week(tower: TowerNumber) -> Bool { save(Saved { tower }) }
+
+// A tab that was frozen has missed the others' saves, so its player chose with an old week in front
+// of them. Then this only brings the tab up to date, and returns false.
+fn save(next: Saved) -> Bool {
+  shown = copy @saved.value
+  @saved.change(it => {
+    if it != shown { return false }
+    it = copy next
+    true
+  })
+}
 
 pub fn aim_at(column: Column) { @aimed_column = column }

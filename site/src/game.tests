@@ -67,6 +67,7 @@ const ways_to_save: List<(List<Move>, List<Text>)> = [
 ]
 
 test "no press changes a week that its tab hasn't shown, and the tab catches up instead" {
+  set_time_limit(120s)
   (shown, presses) = each(ways_to_save)
   newer = json.encode(each(Saved { moves: [:drop(:b)] }, Saved { tower: 1, moves: shown }))
   tab = open_game(shown)

@@ -7,8 +7,7 @@ pub view NewWeek(on.close) {
   var number: TowerNumber? = Random.below(tower_count) + 1
 
   fn start(tower: TowerNumber) {
-    game.start_week(tower)
-    on.close()
+    if game.start_week(tower) { on.close() }
   }
 
   <dialog.Dialog aria-label="New week" on.close={on.close()}>
