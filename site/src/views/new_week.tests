@@ -33,3 +33,10 @@ test "after Friday, the same tower can be tried again" {
   click_all(tab, ["Retry 566", "Column D"])
   expect tab.is_visible("Monday 9:02") and tab.is_visible("Zia in 12D")
 }
+
+test "a second Enter on New week doesn't erase the week" {
+  tab = open_game(two_secrets)
+  tab.press_in("New week", "enter")
+  tab.press("enter")
+  expect tab.is_visible("Monday 9:12")
+}
