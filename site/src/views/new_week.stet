@@ -24,7 +24,8 @@ pub view NewWeek(on.close) {
         </small>
       </label>
       <footer>
-        <button type="button" class="ghost" on.click={on.close()}>"Cancel"</button>
+        // If the field had the focus, a second Enter would send the form and erase the week.
+        <button type="button" class="ghost" autofocus on.click={on.close()}>"Cancel"</button>
         <button type="button" on.click={start(game.tower_number)}>
           "Retry {game.tower_number}"
         </button>
