@@ -1,4 +1,4 @@
-import test_tabs { css }
+import test_tabs { css, role }
 import ./playing { click_all, lowers, open_game, rest_of_week, two_secrets }
 
 with test_tabs
@@ -33,11 +33,14 @@ test "a saved move that breaks the rules is passed over" {
   expect tab.is_visible("Monday 9:04")
 }
 
-test "a save that can't be read gives a new week" {
+const lost_week = "Your saved week couldn't be read. Choosing a column starts a new one."
+
+test "a save that can't be read gives a new week, and the player is told why" {
   tab = open_game([:drop(:a)])
   tab.store(:local, "week", `{"tower": 0, "moves": []}`)
   tab.reload()
   expect tab.is_visible("Monday morning")
+  expect tab.texts(role(:alert)) == [lost_week]
 }
 
 test "the week can still be played when nothing can be saved" {
