@@ -43,6 +43,36 @@ test "a save that can't be read gives a new week, and the player is told why" {
   expect tab.texts(role(:alert)) == [lost_week]
 }
 
+test "the page says so just when it can't resume the saved week, and keeps a copy of that" {
+  set_time_limit(120s)
+  damaged = each(
+    old_save.first_bytes(60),
+    old_save.replace("999", "1000"),
+    old_save.replace("tap", "wave"),
+    old_save.replace("birthday", "wedding"),
+  )
+  tab = open_game([])
+  expect tab.texts(role(:alert)).is_empty()
+  tab.store(:local, "week", old_save)
+  expect tab.texts(role(:alert)).is_empty()
+  tab.store(:local, "week", damaged)
+  tab.reload()
+  expect tab.texts(role(:alert)) == [lost_week]
+
+  click_all(tab, ["Column A", "Go home", "End the day"])
+  expect tab.is_visible("Tuesday morning") and tab.texts(role(:alert)).is_empty()
+  expect tab.stored(:local, "week.unread") == damaged
+}
+
+test "a tab that's open when its save is damaged plays on, and mends the save" {
+  tab = open_game([:drop(:a), :go_home])
+  tab.store(:local, "week", "soap")
+  expect tab.is_visible("Tuesday morning") and tab.texts(role(:alert)).is_empty()
+  tab.click("Column B")
+  tab.reload()
+  expect tab.is_visible("Tuesday 9:02")
+}
+
 test "the week can still be played when nothing can be saved" {
   tab = open_game([])
   tab.set_storage_full(true)
