@@ -18,6 +18,7 @@ Saved is Json
 live saved = storage.slot("week", Saved {})
 live people = cast(@tower_number).people
 
+pub live is_week_lost = @saved.is_unreadable and @saved.found is none
 pub live tower_number = @saved.value.tower
 pub live week = replay(@saved.value.moves)
 pub live leads = notebook.leads(@week)

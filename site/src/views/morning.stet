@@ -8,6 +8,11 @@ pub view Morning() {
 
   <section class="morning">
     <h2>"{game.week.day.title} morning"</h2>
+    if game.is_week_lost {
+      <p class="alert warning" role="alert">
+        "Your saved week couldn't be read. Choosing a column starts a new one."
+      </p>
+    }
     if @yesterday is some(day) {
       <p>{recap(game.week, day)}</p>
       <p class="tally">{tally(game.week)}</p>
