@@ -1,5 +1,5 @@
 import test_tabs { css, wait }
-import ../playing { lowers, open_game, rest_of_week, two_secrets }
+import ../playing { lowers, note_for_uri, open_game, rest_of_week, two_secrets }
 import ../rules/casting { perfect_moves }
 import ../rules/week { Move }
 
@@ -30,6 +30,12 @@ test "Friday says how far each story got" {
     "Only glimpsed",
     "You knew, but never told",
   ]
+}
+
+test "a note that's read after Friday's shift is reported" {
+  tab = open_game(two_secrets + rest_of_week(3) + note_for_uri)
+  tab.click("Go home")
+  expect tab.is_visible("On Friday, your news reached Uri.")
 }
 
 test "a story's page has all its panels, and marks those that were missed" {
