@@ -1,6 +1,7 @@
 import json
 import test_tabs { css, wait }
-import ./playing { open_game, rest_of_week, two_secrets }
+import ./rules/tower { Day }
+import ./playing { note_for_uri, open_game, rest_of_week, two_secrets }
 
 with test_tabs
 
@@ -39,4 +40,15 @@ test "a doubled Enter, on any button, neither erases the week nor cuts a day sho
     expect saved.moves.size >= moves.size and saved.moves[..moves.size] == moves
     expect not saved.moves[moves.size..].has(:go_home)
   }
+}
+
+test "whichever day ends, the next screen says who read the soap after the washer had gone" {
+  set_time_limit(120s)
+
+  // Monday is spent finding the news.
+  day = each(Day.all[1..])
+  tab = open_game(two_secrets + rest_of_week(Int(day) - 1) + note_for_uri)
+  expect tab.is_visible("{day.title} 9:27") and not tab.has_text(css("main"), "reached")
+  tab.click("Go home")
+  expect tab.is_visible("On {day.title}, your news reached Uri.")
 }
