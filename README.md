@@ -81,8 +81,7 @@ listened to the sounds.
 - Friday has a descent like any other day, and the facade is shown after it.
 - A story is mended once its last message is read, even if the two can't meet until after Friday's
   shift. No story runs out before Friday.
-- Soap that's still wet can be read after you've moved on, or gone home. You're told when it is,
-  except after Friday's shift, when it shows only in how the story ends.
+- Soap that's still wet can be read after you've moved on, or gone home. You're told when it is.
 
 ## The code
 

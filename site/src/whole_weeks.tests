@@ -62,8 +62,6 @@ test "the player is told of each reading by the move in which it happens, and of
         } else if is_new and week.seat() is none {
           after_hours += 1
           expect line.contains(name)
-
-          // Friday has no morning after to show that line, so there the story's outcome tells.
           story = stories_of(week).first_where(told => told.plot == occupant.person.part.plot())
           expect story?.outcome == :mended or story?.outcome == :half_mended
         } else if is_new {

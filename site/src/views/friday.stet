@@ -7,7 +7,7 @@ import ../rules/drama { panels_per_scene }
 import ../rules/stories { Chapter, Story }
 import ../rules/tower { Room }
 import ../words/endings { chapter_title, epilogue, title, verdict }
-import ../words/narration { hours, tally }
+import ../words/narration { hours, recap, tally }
 import ./vignette { Vignette }
 
 pub var attention = Attention {}
@@ -26,6 +26,7 @@ task forget_last_week {
 pub view Friday() {
   <section class="friday">
     <h2>"Friday evening"</h2>
+    <p>{recap(game.week, :friday)}</p>
     <p class="tally">{tally(game.week)}</p>
     <p class="hint">
       "Gold lights trace the news that you carried, and pink ones the news that never arrived. Open a story to read all of it, or choose a window to zoom in and out."
