@@ -43,3 +43,12 @@ test "lingering isn't suggested when there's no time for it" {
   expect line_after(edit week, List.filled(26, Deed.linger) + [Deed.lower])
     == "There's no time today to see what Ben does next."
 }
+
+test "soap isn't promised for the minute in which it dries" {
+  // Ben is back at 9:30, which is just too late for a note that's finished at 9:15.
+  var week = week_with_news()
+  line = line_after(edit week, [:lower, :linger, :linger, :write(:secret(:cat))])
+  week.play(:go_home)
+  expect not week.ends_well(:cat)
+  expect line.ends_with(" 9:29.")
+}
