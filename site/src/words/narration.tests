@@ -1,5 +1,5 @@
 import ../rules/logbook { Deed }
-import ../rules/samples { sample_week, week_with_news, work }
+import ../rules/samples { room, sample_week, week_with_news, work }
 
 fn line_after(edit week: Week, deeds: [Deed]) -> Text {
   work(edit week, deeds)
@@ -51,4 +51,21 @@ test "soap isn't promised for the minute in which it dries" {
   week.play(:go_home)
   expect not week.ends_well(:cat)
   expect line.ends_with(" 9:29.")
+}
+
+test "a reader gets the news just when they're back by the time that the player was given" {
+  for finished in 11..60 {
+    for back in finished + 1..=60 {
+      var people = sample_week().occupants.map(occupant => occupant.person)
+      people[1].plan.errand = Errand { room: room(5, :d), from: 0, until: back }
+      var week = Week(people)
+      week.play(:drop(:a))
+      work(edit week, [Deed.linger, :linger, :lower] + List.filled(finished - 11, Deed.tap))
+      line = line_after(edit week, [:write(:secret(:cat))])
+      week.play(:go_home)
+
+      in_time = List.filled_by(61 - back, later => " {clock_time(back + later)}.")
+      expect week.ends_well(:cat) == in_time.any(time => line.ends_with(time))
+    }
+  }
 }
