@@ -57,8 +57,8 @@ pub fn tally(week: Week) -> Text {
 
 fn about_empty_room(week: Week, seat: Stop) -> Text {
   if seat.deed is :write(_) {
-    dry_at = min(seat.minute + soap_minutes, shift_minutes)
-    return "Nobody is in, but the soap will last until {clock_time(dry_at)}."
+    last_wet_minute = min(seat.minute + soap_minutes - 1, shift_minutes)
+    return "Nobody is in, but the soap can be read as late as {clock_time(last_wet_minute)}."
   }
 
   if just_left(week, seat) is some(sight) {

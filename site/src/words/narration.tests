@@ -12,7 +12,7 @@ test "a note that's read after the seat has moved on is reported once" {
     == "Ben's diary for every day: 5D 9:15–9:30, otherwise 11A."
   expect line_after(edit week, List.filled(7, Deed.linger)) == "Nobody is in. This is Ben's desk."
   expect line_after(edit week, [:write(:secret(:cat))])
-    == "Nobody is in, but the soap will last until 9:41."
+    == "Nobody is in, but the soap can be read as late as 9:40."
   expect line_after(edit week, [:lower, :lower])
     == "Nobody is in. Above you, Ben has read the soap on 11A!"
   expect line_after(edit week, [:tap]) == "Nobody is in."
