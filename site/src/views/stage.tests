@@ -38,20 +38,27 @@ test "a double click on Go home doesn't choose tomorrow's column too" {
   expect tab.is_visible("Tuesday morning")
 }
 
-// Samples the bottom right corner of the washer's window.
-fn has_soap(tab: BrowserTab) -> Bool {
+// Samples the right edge of the washer's window, once for each line of soap that it could hold.
+fn soap_lines(tab: BrowserTab) -> Int {
   wait(3s)
-  tab.color_at(css("#tower"), 850.0, 528.0) == TestColor { r: 255, g: 255, b: 255, a: 255 }
+  colors = List.filled_by(5, line => tab.color_at(css("#tower"), 850.0, 499.0 - 38.0 * F64(line)))
+  colors.count(color => color == TestColor { r: 255, g: 255, b: 255, a: 255 })
 }
 
 test "soap shows on the glass for a quarter of an hour" {
   tab = open_game(two_secrets)
-  expect not has_soap(tab)
+  expect soap_lines(tab) == 0
   tab.click("Write: Zia has found a ring")
   for _ in 0..7 { tab.click("Linger") }
-  expect has_soap(tab)
+  expect soap_lines(tab) == 1
   tab.click("Tap")
-  expect not has_soap(tab)
+  expect soap_lines(tab) == 0
+}
+
+test "a second note on a window doesn't hide the first" {
+  tab = open_game(two_secrets)
+  click_all(tab, ["Write: Zia has found a ring", "Write: The cat is safe in 11D"])
+  expect soap_lines(tab) == 2
 }
 
 // Samples a point of the drawing while the whole tower is in view.
