@@ -1,6 +1,9 @@
+import json
 import test_tabs { BrowserTab, TestColor, css, wait }
+import ../game { Saved }
 import ../playing { click_all, lowers, open_game, rest_of_week, two_secrets }
-import ../rules/week { Move }
+import ../rules/casting { cast }
+import ../rules/week { Move, Week }
 
 with test_tabs
 
@@ -59,6 +62,27 @@ test "a second note on a window doesn't hide the first" {
   tab = open_game(two_secrets)
   click_all(tab, ["Write: Zia has found a ring", "Write: The cat is safe in 11D"])
   expect soap_lines(tab) == 2
+}
+
+test "the glass has a line for each note that could be read there, and no other" {
+  set_time_limit(120s)
+  (ring, cat) = (Move.work(:write(:secret(:ring))), Move.work(:write(:secret(:cat))))
+  (linger, tap) = (Move.work(:linger), Move.work(:tap))
+
+  // This fills a window, lets some of it dry, moves on, and comes back at the same time next day.
+  moves = two_secrets + [ring, cat, ring, cat, ring, cat, linger, tap, :work(:lower), cat]
+  tuesday = moves + [Move.go_home] + two_secrets + [linger, linger]
+  tab = open_game([])
+  for played in List.filled_by(10, i => moves[..two_secrets.size + i + 1].list()) + [tuesday] {
+    saved = Saved { moves: played }
+    var week = Week(cast(saved.tower).people)
+    for move in played { week.play(move) }
+    seat = week.seat() else panic("on the roof")
+
+    tab.store(:local, "week", json.encode(saved))
+    expect soap_lines(tab)
+      == week.notes.count(note => note.room == seat.room and note.is_wet(seat.day, seat.minute))
+  }
 }
 
 // Samples a point of the drawing while the whole tower is in view.
