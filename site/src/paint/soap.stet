@@ -1,23 +1,34 @@
-// A message in the suds along the bottom of a window, and the sparkle when one hits home.
+// The messages in the suds along the bottom of a window, and the sparkle when one hits home.
 import math { tau }
 import ../comic/panel { Prop }
 import ./layout { pane }
 import ./pen { Area, Pen, scatter }
 import ./props { draw_prop }
 
-// `written` is how far the message has got, from 0 to 1.
-pub fn draw_soap(pen: Pen, words: Str, emblem: Prop, written: F64) {
-  pen.within(Area { ..pane, width: pane.width * written }, () => {
-    pen.flat(0.0, 168.0, pane.width, 32.0, "white")
-    for i in 0..26 {
-      x = F64(i) * 12.8
-      pen.dot(x, 169.0, 5.0 + 6.0 * scatter(i + 3), "white")
-      pen.dot(x, 158.0 - 22.0 * scatter(i + 50), 3.5 * scatter(i + 90), "#ffffffcc")
-    }
+pub data Line { words: Text, emblem: Prop }
 
-    pen.at(44.0, 180.0, () => draw_prop(pen, emblem), scale: 0.6, turn: -0.12)
-    pen.at(180.0, 182.0, () => pen.label(words, 0.0, 0.0, 14.0, color: "#2f7fb5"), turn: -0.015)
-  })
+const line_height = 24.0
+
+// The newest line comes last, and `written` is how far it has got, from 0 to 1.
+pub fn draw_soap(pen: Pen, lines: [Line], written: F64) {
+  for i, line in lines {
+    lines_below = lines.size - 1 - i
+    top = 168.0 - line_height * F64(lines_below)
+    pen.within(if lines_below == 0 { Area { ..pane, width: pane.width * written } } else { pane }, () => {
+      if i == 0 { draw_suds(pen, top) }
+      pen.at(44.0, top + 13.0, () => draw_prop(pen, line.emblem), scale: 0.45, turn: -0.12)
+      pen.at(180.0, top + 14.0, () => pen.label(line.words, 0.0, 0.0, 14.0, color: "#2f7fb5"), turn: -0.015)
+    })
+  }
+}
+
+fn draw_suds(pen: Pen, top: F64) {
+  pen.flat(0.0, top, pane.width, pane.height - top, "white")
+  for i in 0..26 {
+    x = F64(i) * 12.8
+    pen.dot(x, top + 1.0, 5.0 + 6.0 * scatter(i + 3), "white")
+    pen.dot(x, top - 10.0 - 22.0 * scatter(i + 50), 3.5 * scatter(i + 90), "#ffffffcc")
+  }
 }
 
 // `spread` runs from 0 to 1 as the stars fly out and fade.

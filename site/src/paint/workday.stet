@@ -20,7 +20,7 @@ import ./washer { draw_washer }
 pub fn draw_workday(pen: Pen, view: Area, week: Week, leads: [Lead], motion: Motion) {
   facade.draw_tower(pen, view, :morning, motion.time, room => {
     draw_window(pen, room, week, motion)
-    draw_note(pen, room, week, motion)
+    draw_notes(pen, room, week, motion)
   })
 
   if week.seat() is none {
@@ -71,12 +71,12 @@ fn draw_memory(pen: Pen, room: Room, week: Week, last_stop: Stop?, time: F64) {
   pen.flat(0.0, 0.0, pane.width, pane.height, if is_stale { "#8fb0c2b8" } else { "#bfe0f040" })
 }
 
-fn draw_note(pen: Pen, room: Room, week: Week, motion: Motion) {
+fn draw_notes(pen: Pen, room: Room, week: Week, motion: Motion) {
   seat = week.seat() else return
-  note = week.notes.last_where(note => note.room == room) else return
-  if not note.is_wet(seat.day, seat.minute) { return }
-  written = if note.minute == seat.minute { motion.written() } else { 1.0 }
-  soap.draw_soap(pen, message(week, note.news), emblem(note.news), written)
+  lines = week.notes
+    .filter(note => note.room == room and note.is_wet(seat.day, seat.minute))
+    .map(note => soap.Line { words: message(week, note.news), emblem: emblem(note.news) })
+  soap.draw_soap(pen, lines, if room == seat.room { motion.written() } else { 1.0 })
 }
 
 fn draw_pins(pen: Pen, lead: Lead) {
