@@ -43,3 +43,11 @@ test "leads say where people are, and those below the seat come first" {
   expect tab.texts(css(".leads strong")) == ["Uri", "Sasha"]
   expect tab.texts(css(".leads p:has(mark)")) == ["1A desk below"]
 }
+
+test "a tap as someone walks in puts no panel of their strip in the notebook" {
+  // Zia is back at 10D at 9:15.
+  tab = open_game([Move.drop(:d)] + lowers(2) + List.filled(9, Move.work(:tap)))
+  expect tab.is_visible("Zia in 10D") and tab.count(css(".strip canvas")) == 0
+  expect tab.attribute(css(".leads canvas"), "aria-label")
+    == "Zia can spare you a look at the diary."
+}
