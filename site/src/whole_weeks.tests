@@ -1,6 +1,6 @@
 // Whole weeks in real towers, for what no claim reaches: the words and pictures that follow a move.
 import random
-import ./comic/shot { beats_shown, shot_at }
+import ./comic/shot { Acting, beats_shown, shot_at, shot_of, shot_of_lead }
 import ./rules/casting { TowerNumber, cast }
 import ./rules/logbook { Deed }
 import ./rules/notebook { carried_news, leads }
@@ -95,6 +95,27 @@ test "the notebook has only news whose strip was shown whole, and people who wer
       }
     })
   }
+}
+
+test "each picture in the notebook was seen at a window, unless it's of someone reading your news" {
+  set_time_limit(120s)
+  var unwatched = 0
+  for number in 701..=800 {
+    var seen = List<Acting?>()
+    play_week(number, (_, week) => {
+      if week.seat() is some(seat) { seen.push(shot_at(week, seat).acting) }
+      for item in carried_news(week) {
+        expect seen.has(shot_of(week, item.room, item.sight, 3).acting)
+      }
+
+      for lead in leads(week) {
+        if beats_shown(week, lead.sight) == 0 { unwatched += 1 }
+        expect lead.sight.scene is :realization(_) or seen.has(shot_of_lead(week, lead).acting)
+      }
+    })
+  }
+
+  expect unwatched >= 10
 }
 
 test "nobody is shown relieved or reunited before their news has come, or worried after it" {

@@ -1,6 +1,7 @@
 // Works out what a window shows: which people, in which panel of which strip.
 import ../rules/drama { panels_per_scene }
 import ../rules/logbook { Sight, Stop }
+import ../rules/notebook { Lead }
 import ../rules/people { Person }
 import ../rules/tower { Room }
 import ../rules/week { Week }
@@ -35,6 +36,10 @@ pub fn shot_at(week: Week, stop: Stop) -> Shot {
   }
 
   staged(week, stop.room, sight, reaction)
+}
+
+pub fn shot_of_lead(week: Week, lead: Lead) -> Shot {
+  shot_of(week, lead.room, lead.sight, max(beats_shown(week, lead.sight), 1))
 }
 
 // A realization is the washer's reward, so all of it shows at once.

@@ -1,5 +1,5 @@
 // The washer's notebook, beside the canvas.
-import ../comic/shot { beats_shown, shot_of }
+import ../comic/shot { shot_of, shot_of_lead }
 import ../game
 import ../rules/drama { panels_per_scene }
 import ../rules/logbook { Deed }
@@ -64,10 +64,8 @@ pub view LeadList() {
 }
 
 view LeadEntry(lead: Lead) {
-  live beat = max(beats_shown(game.week, lead.sight), 1)
-
   <li>
-    <Vignette shot={shot_of(game.week, lead.room, lead.sight, @beat)}/>
+    <Vignette shot={shot_of_lead(game.week, lead)}/>
     <div>
       <strong>{lead.person.name}</strong>
       for i, place in lead.whereabouts key i {
