@@ -38,8 +38,12 @@ pub fn shot_at(week: Week, stop: Stop) -> Shot {
   staged(week, stop.room, sight, reaction)
 }
 
+// Someone who came in while the washer was tapping or writing has shown no panel, only a reaction.
 pub fn shot_of_lead(week: Week, lead: Lead) -> Shot {
-  shot_of(week, lead.room, lead.sight, max(beats_shown(week, lead.sight), 1))
+  beats = beats_shown(week, lead.sight)
+  if beats > 0 { return shot_of(week, lead.room, lead.sight, beats) }
+  meeting = week.log.stops.last_where(stop => stop.sight == lead.sight)
+  shot_at(week, meeting else panic("only a reader can be a lead without being seen"))
 }
 
 // A realization is the washer's reward, so all of it shows at once.
