@@ -69,3 +69,9 @@ test "a click moves in on a window that was never washed, and another steps back
     expect tab.attribute(css("#tower"), "aria-label") == expected
   }
 }
+
+test "a window can be seen close up without a mouse" {
+  tab = open_game(one_good_deed)
+  tab.type("Zoom in on", "7E")
+  expect tab.attribute(css("#tower"), "aria-label") == "Window 7E. Ren needs a trumpet by Friday."
+}
