@@ -1,6 +1,7 @@
 import test_tabs { css, wait }
 import ../playing { lowers, note_for_uri, open_game, rest_of_week, two_secrets }
 import ../rules/casting { perfect_moves }
+import ../rules/tower { Column, rooms_down }
 import ../rules/week { Move }
 
 with test_tabs
@@ -74,4 +75,17 @@ test "a window can be seen close up without a mouse" {
   tab = open_game(one_good_deed)
   tab.type("Zoom in on", "7E")
   expect tab.attribute(css("#tower"), "aria-label") == "Window 7E. Ren needs a trumpet by Friday."
+}
+
+test "the keyboard reaches every window of the facade, and the whole tower again" {
+  set_time_limit(120s)
+  tab = open_game(one_good_deed)
+  for _ in 0..=tab.count(css("header button")) { tab.press("tab") }
+  for room in Column.all.flat_map(rooms_down) {
+    tab.press("down")
+    expect tab.name_of(css("#tower")).starts_with("Window {room.label()}. ")
+  }
+
+  tab.press("home")
+  expect tab.name_of(css("#tower")) == "The whole tower"
 }
