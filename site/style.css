@@ -162,6 +162,7 @@ aside h3 { color: var(--faint); font-size: 0.8rem; font-weight: 700; letter-spac
 
 /* Friday */
 
+.friday .zoom { display: flex; flex-direction: row; align-items: center; gap: 0.6rem; white-space: nowrap }
 .friday .entries { gap: 0.1rem }
 
 button.story {

@@ -25,15 +25,15 @@ test "clicking at random never breaks the page" {
   open_game(each(two_secrets, two_secrets + rest_of_week(4))).run_random_steps(40)
 }
 
-test "a doubled Enter, on any button, neither erases the week nor cuts a day short" {
+test "a doubled Enter, on any control, neither erases the week nor cuts a day short" {
   set_time_limit(120s)
   moves = each(two_secrets, two_secrets + rest_of_week(0), two_secrets + rest_of_week(4))
   tab = open_game(moves)
-  for button in 1..=tab.count(css("button:enabled")) {
+  for control in 1..=tab.count(css("button:enabled, select")) {
     tab.store(:local, "week", json.encode(game.Saved { moves }))
     tab.reload()
-    for _ in 0..button { tab.press("tab") }
-    expect tab.count(css("button:focus")) == 1
+    for _ in 0..control { tab.press("tab") }
+    expect tab.count(css("button:focus, select:focus")) == 1
     for _ in 0..2 { tab.press("enter") }
 
     saved = json.decode<game.Saved>(tab.stored(:local, "week") else panic("nothing is saved"))

@@ -5,16 +5,24 @@ import ../game
 import ../paint/evening { Attention }
 import ../rules/drama { panels_per_scene }
 import ../rules/stories { Chapter, Story }
-import ../rules/tower { Room }
+import ../rules/tower { Column, Room, rooms_down }
 import ../words/endings { chapter_title, epilogue, title, verdict }
 import ../words/narration { hours, recap, tally }
 import ./vignette { Vignette }
+
+const rooms = Column.all.flat_map(rooms_down)
 
 pub var attention = Attention {}
 
 // A click moves in on a window, and the next one steps back.
 pub fn toggle_zoom(room: Room?) {
   @attention.zoomed = if @attention.zoomed is none { room } else { none }
+}
+
+// A label that names no window steps back.
+fn zoom_to(label: Str) {
+  @attention.zoomed = rooms.first_where(room => room.label() == label)
+  Window.scroll_into_view("stage")
 }
 
 task forget_last_week {
@@ -31,6 +39,15 @@ pub view Friday() {
     <p class="hint">
       "Gold lights trace the news that you carried, and pink ones the news that never arrived. Open a story to read all of it, or choose a window to zoom in and out."
     </p>
+    <label class="zoom">
+      "Zoom in on"
+      <select value={@attention.zoomed?.label() else "all"} on.change={zoom_to(value)}>
+        <option value="all">"The whole tower"</option>
+        for room in rooms key room.label() {
+          <option value={room.label()}>{room.label()}</option>
+        }
+      </select>
+    </label>
     <ul class="entries">
       for story in game.stories { <StoryEntry story={story}/> }
     </ul>

@@ -68,6 +68,7 @@ test "a click moves in on a window that was never washed, and another steps back
     tab.pointer_up()
     wait(1s)
     expect tab.attribute(css("#tower"), "aria-label") == expected
+    expect (tab.value("Zoom in on") == "7E") == expected.contains("7E")
   }
 }
 

@@ -18,7 +18,7 @@ live description = match closest_shot() {
   none => "The whole tower"
 }
 
-// Clicking the picture is a shortcut. The columns and the stories have buttons of their own.
+// Clicking the picture is a shortcut. The columns and the zoom have controls of their own.
 pub view Stage() {
   <div class="picture" role="presentation" on.pointermove={hover(event)} on.click={click(event)}>
     <canvas
