@@ -29,7 +29,8 @@ pub fn rest_of_week(days: Size) -> List<Move> {
 }
 
 // Leaves the cat's news on Uri's desk, 1A, at 9:27. Uri is back at 9:35.
-pub const note_for_uri: List<Move> = [Move.drop(:a)] + lowers(11) + [Move.work(:write(:secret(:cat)))]
+pub const note_for_uri: List<Move> =
+  [Move.drop(:a)] + lowers(11) + [Move.work(:write(:secret(:cat)))]
 
 pub fn click_all(tab: BrowserTab, targets: [Str]) {
   for target in targets { tab.click(target) }

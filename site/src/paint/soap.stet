@@ -14,12 +14,17 @@ pub fn draw_soap(pen: Pen, lines: [Line], written: F64) {
   for i, line in lines {
     lines_below = lines.size - 1 - i
     top = 168.0 - line_height * F64(lines_below)
-    pen.within(if lines_below == 0 { Area { ..pane, width: pane.width * written } } else { pane }, () => {
+    share = if lines_below == 0 { written } else { 1.0 }
+    pen.within(Area { ..pane, width: pane.width * share }, () => {
       if i == 0 { draw_suds(pen, top) }
-      pen.at(44.0, top + 13.0, () => draw_prop(pen, line.emblem), scale: 0.45, turn: -0.12)
-      pen.at(180.0, top + 14.0, () => pen.label(line.words, 0.0, 0.0, 14.0, color: "#2f7fb5"), turn: -0.015)
+      pen.at(0.0, top, () => draw_line(pen, line))
     })
   }
+}
+
+fn draw_line(pen: Pen, line: Line) {
+  pen.at(44.0, 13.0, () => draw_prop(pen, line.emblem), scale: 0.45, turn: -0.12)
+  pen.at(180.0, 14.0, () => pen.label(line.words, 0.0, 0.0, 14.0, color: "#2f7fb5"), turn: -0.015)
 }
 
 fn draw_suds(pen: Pen, top: F64) {
