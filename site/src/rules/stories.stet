@@ -17,6 +17,17 @@ pub data Story { key plot: Plot, outcome: Outcome, chapters: List<Chapter>, thre
 pub fn stories_of(week: Week) -> List<Story> {
   claim every story in result { (story.outcome == :mended) == week.ends_well(story.plot) }
 
+  // Friday leaves out no story, however little of it was seen, and makes none up.
+  claim every occupant in week.occupants {
+    if occupant.person.part is :keeper(plot) {
+      any story in result { story.plot == plot }
+    }
+  }
+
+  claim every story in result {
+    any occupant in week.occupants { occupant.person.part == :keeper(story.plot) }
+  }
+
   week.plots().map(plot => Story {
     plot,
     outcome: outcome_of(week, plot),
