@@ -12,6 +12,16 @@ one has been tried only in Chromium.
     stet prove --thorough
     stet test --thorough --scripts
 
+## Questions for the owner
+
+- **Is a story mended if its two people can't meet before the week ends?** Today it is, once its
+  last message is read, and Friday shows the reunion. It could have an ending of its own.
+- **Should someone who leaves just as a note is finished read it?** Today they don't, though they
+  were there while it was written. Changing that would change how saved weeks replay.
+- **Should a week outlast a killed browser?** Today that can undo the last minute of moves. Stet's
+  `:unsent` storage would keep them, but the weeks that are already saved would have to be moved.
+- **Should ↓ scroll the notebook when that has the focus?** Today it lowers the seat there too.
+
 ## How to play
 
 Choose a column, by a click or with the keys A to E. You have from 9:00 until 10:00.
@@ -26,13 +36,14 @@ Choose a column, by a click or with the keys A to E. You have from 9:00 until 10
 
 A message never names its reader. Look for the same thing in two strips, or for a face in a thought.
 Two of the six stories need an answer carried back. There are 999 towers, each cast from its number
-out of nine plots, and the week is saved in your browser as you go.
+out of nine plots, and the week is saved in your browser as you go. On Friday evening, click a window
+or pick it from the list to see it close up.
 
 ## The rules it keeps
 
-These are **proved**, for any cast and any moves, by the claims in site/src/rules. Each helper that
-they rest on, such as the one that looks up a timetable, has a claim of its own. Which plots need an
-answer is taken from the game's own table.
+These are **proved**, for any cast and any moves, by the claims in site/src/rules. The helpers that
+say where someone is, whom news concerns and when soap is wet have claims of their own. Which plots
+need an answer is taken from the game's own table.
 
 - **You never move upward within a day.** The seat also keeps to one column, and no day comes again.
 - **Every stop costs whole minutes,** just as many as the table above says. A drop costs two.
@@ -56,21 +67,25 @@ answer is taken from the game's own table.
   window, have moved on or have gone home.
 - **News stays read, so a mended story stays mended.** It's mended just when its secret has been
   read, and any answer too. Friday's account gives a story that outcome then, and only then.
+- **Friday's account has every story in the cast,** however little you saw of it, and no other.
 - The news that you carry is all that you've witnessed and nobody has read, and no more.
 
 The proofs stop at the value of a week. They don't cover the casting that feeds it, the saving and
 replaying of its moves, or anything that the page shows. These are **only tested**.
 
 - That each button and key asks for the right move, and that a reload replays the same week.
+- That neither a doubled Enter nor a press in a tab that's out of date loses a day or a week.
 - That a tower's number still means the same people. A test has a fingerprint of all 999 casts, and
   another opens a save that's written out by hand.
 - That in all 999 towers, each of six stories has one keeper and one seeker, only those two ever
   share a room, and no two people share an outfit.
 - That all six stories can be mended in one week. A test plays all 999 towers to a perfect end.
 - Which scene plays when no news is being given away, that you're told of each reading, and that
-  the notebook knows only the whereabouts that you've learned. Tests play hundreds of whole weeks.
+  the notebook has only the pictures and whereabouts that you've earned. Tests play hundreds of
+  whole weeks.
+- That the glass shows every wet note, and that you're told the last minute when one can be read.
 - That each secret has a picture in common with its reader's trouble.
-- The rest of the notebook and of Friday's account, including that it lists every story, and the
+- The rest of the notebook and of Friday's account, such as which stories count as missed, and the
   phone layout. Page tests read back the words and figures, and a few pixels of the drawing.
 
 The rest of the drawing was checked by eye. Tests check when a chime is chosen, but nobody has
@@ -79,9 +94,13 @@ listened to the sounds.
 ## Where the brief was silent
 
 - Friday has a descent like any other day, and the facade is shown after it.
-- A story is mended once its last message is read, even if the two can't meet until after Friday's
-  shift. No story runs out before Friday.
+- No story runs out before Friday.
 - Soap that's still wet can be read after you've moved on, or gone home. You're told when it is.
+  If that story has more to come, the notebook gets the reader's picture and new diary.
+- A window holds several notes at once, and each dries in its own time.
+- If another tab has played on without this one hearing, a press here only brings it up to date.
+- If the saved week can't be read, the page says so and offers a new one. The old text is kept in
+  the browser, under "week.unread".
 
 ## The code
 
