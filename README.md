@@ -12,16 +12,6 @@ one has been tried only in Chromium.
     stet prove --thorough
     stet test --thorough --scripts
 
-## Questions for the owner
-
-- **Is a story mended if its two people can't meet before the week ends?** Today it is, once its
-  last message is read, and Friday shows the reunion. It could have an ending of its own.
-- **Should someone who leaves just as a note is finished read it?** Today they don't, though they
-  were there while it was written. Changing that would change how saved weeks replay.
-- **Should a week outlast a killed browser?** Today that can undo the last minute of moves. Stet's
-  `:unsent` storage would keep them, but the weeks that are already saved would have to be moved.
-- **Should ↓ scroll the notebook when that has the focus?** Today it lowers the seat there too.
-
 ## How to play
 
 Choose a column, by a click or with the keys A to E. You have from 9:00 until 10:00.
@@ -90,6 +80,13 @@ replaying of its moves, or anything that the page shows. These are **only tested
 
 The rest of the drawing was checked by eye. Tests check when a chime is chosen, but nobody has
 listened to the sounds.
+
+## What the owner has decided
+
+- A story is mended once its last message is read, even if its two people can't meet until after
+  Friday's shift.
+- Someone who leaves in the minute that a note is finished doesn't read it then.
+- A killed browser may lose its last minute of moves.
 
 ## Where the brief was silent
 
