@@ -1,5 +1,6 @@
-import test_tabs { role }
-import ../playing { open_game }
+import test_tabs { BrowserTab, becomes_true, css, role }
+import ../playing { lowers, open_game, two_secrets }
+import ../rules/week { Move }
 
 with test_tabs
 
@@ -30,4 +31,69 @@ test "keys spend no minutes while the help is open" {
   tab.press("escape")
   tab.press("t")
   expect tab.is_visible("Monday 9:03")
+}
+
+// Leaves the seat at 9E at 9:11 on Tuesday, with two pieces of news and three people to watch.
+const full_notebook: List<Move> = two_secrets
+  + [Move.go_home, :drop(:e), :work(:tap)]
+  + lowers(2)
+  + [Move.work(:tap), :work(:lower), :work(:tap)]
+
+fn is_at(tab: BrowserTab, time: Str, window: Str) -> Bool {
+  picture = tab.attribute(css("#tower"), "aria-label") else return false
+  tab.is_visible(time) and picture.starts_with("Window {window}.")
+}
+
+fn tab_to(tab: BrowserTab, selector: Str) {
+  for _ in 0..15 {
+    tab.press("tab")
+    if tab.count(css("{selector}:focus")) == 1 { return }
+  }
+
+  panic("Tab never gets there")
+}
+
+test "the down arrow scrolls a notebook that was clicked, until Escape" {
+  tab = open_game(full_notebook)
+  tab.resize(1280, 500)
+  sasha = css(".leads li", showing: "Sasha")
+  before = tab.bounding_box(sasha)
+  expect before.y + before.height > 500.0
+  tab.click(css(".leads h3"))
+  for _ in 0..3 { tab.press("down") }
+  expect is_at(tab, "Tuesday 9:11", "9E")
+  expect becomes_true(10s, () => tab.bounding_box(sasha).y < before.y)
+  for key in ["escape", "down"] { tab.press(key) }
+  expect is_at(tab, "Tuesday 9:13", "8E")
+}
+
+test "after a click on Write, the down arrow lowers the seat" {
+  tab = open_game(full_notebook)
+  tab.resize(1280, 500)
+  tab.click("Write: Zia has found a ring")
+  expect is_at(tab, "Tuesday 9:14", "9E")
+  tab.press("down")
+  expect is_at(tab, "Tuesday 9:16", "8E")
+}
+
+test "Tab reaches a notebook that has no buttons, and a move leaves it" {
+  tab = open_game([:drop(:e), :work(:tap)])
+  expect tab.texts(css(".leads strong")) == ["Casey"] and tab.count(css(".news li")) == 0
+  tab_to(tab, "aside *")
+  tab.press("down")
+  expect is_at(tab, "Monday 9:03", "12E")
+  tab.press("l")
+  expect is_at(tab, "Monday 9:05", "12E")
+  tab.press("down")
+  expect is_at(tab, "Monday 9:07", "11E")
+}
+
+test "Enter twice on Write writes once, and then the down arrow lowers the seat" {
+  tab = open_game([Move.drop(:d), :work(:lower), :work(:linger), :work(:linger)] + lowers(4))
+  tab_to(tab, ".news button")
+  for _ in 0..2 { tab.press("enter") }
+  expect tab.texts(role(:status)) == ["Uri has read it, and this story will end well!"]
+  expect is_at(tab, "Monday 9:19", "7D")
+  tab.press("down")
+  expect is_at(tab, "Monday 9:21", "6D")
 }
