@@ -1,4 +1,6 @@
+import json
 import test_tabs { BrowserTab, becomes_true, css, role }
+import ../game { Saved }
 import ../playing { lowers, open_game, two_secrets }
 import ../rules/week { Move }
 
@@ -96,4 +98,94 @@ test "Enter twice on Write writes once, and then the down arrow lowers the seat"
   expect is_at(tab, "Monday 9:19", "7D")
   tab.press("down")
   expect is_at(tab, "Monday 9:21", "6D")
+}
+
+fn saved_moves(tab: BrowserTab) -> List<Move> {
+  json.decode<Saved>(tab.stored(:local, "week") else panic("nothing is saved")).moves
+}
+
+type WayIn = by_tab(selector: Text) | by_click(selector: Text) | by_margin
+
+const ways_in: List<WayIn> = [
+  :by_tab("aside *"),
+  :by_tab(".news button"),
+  :by_click(".news li:first-child q"),
+  :by_click(".leads li:first-child canvas"),
+  :by_margin,
+]
+
+fn enter_notebook(tab: BrowserTab, way: WayIn) {
+  match way {
+    :by_tab(selector) => tab_to(tab, selector)
+    :by_click(selector) => tab.click(css(selector))
+    :by_margin => {
+      tab.point_at(css("aside"), 5.0, tab.bounding_box(css("aside")).height - 5.0)
+      tab.click(css("aside"))
+    }
+  }
+}
+
+test "however the notebook is entered, no key that scrolls makes a move" {
+  set_time_limit(120s)
+  tab = open_game(full_notebook)
+  enter_notebook(tab, each(ways_in))
+  for key in ["down", "up", "shift+down", "pagedown", "end", "down", "pageup", "home", "down"] {
+    tab.press(key)
+  }
+
+  expect saved_moves(tab) == full_notebook
+  for key in ["escape", "down"] { tab.press(key) }
+  expect saved_moves(tab) == full_notebook + lowers(1)
+}
+
+const keyed_moves: List<(Text, Move)> = [
+  ("l", :work(:linger)), ("t", :work(:tap)), ("2", :work(:write(:secret(:cat)))),
+]
+
+test "each move's key works in the notebook, and gives the down arrow back to the seat" {
+  set_time_limit(120s)
+  way = each(ways_in[..3])
+  tab = open_game(full_notebook)
+  var moves = copy full_notebook
+  for (key, move) in keyed_moves {
+    enter_notebook(tab, way)
+    for pressed in ["down", key, "down"] { tab.press(pressed) }
+    moves += [move] + lowers(1)
+    expect saved_moves(tab) == moves
+  }
+}
+
+test "a move that's refused or called off doesn't leave the notebook" {
+  // At 9:58 there's time to lower the seat, but not to write.
+  moves = two_secrets + List.filled(23, Move.work(:linger))
+  tab = open_game(moves)
+
+  // This clicks a disabled Write button, which a step can't name.
+  entry = css(".news li:first-child")
+  tab.point_at(entry, tab.bounding_box(entry).width - 20.0, 35.0)
+  tab.pointer_down()
+  tab.pointer_up()
+  for key in ["down", "1", "down", "h"] { tab.press(key) }
+  expect tab.is_visible("End the day here?")
+  for key in ["escape", "down"] { tab.press(key) }
+  expect saved_moves(tab) == moves
+}
+
+test "going home leaves the notebook, and so does choosing a column" {
+  tab = open_game(full_notebook)
+  enter_notebook(tab, :by_click(".news h3"))
+  tab.press("h")
+  tab.click("End the day")
+  expect tab.is_visible("Wednesday morning") and tab.count(css("aside :focus")) == 0
+  enter_notebook(tab, :by_click(".news h3"))
+  expect tab.count(css("aside :focus")) == 1
+  for key in ["b", "down"] { tab.press(key) }
+  expect is_at(tab, "Wednesday 9:04", "11B")
+}
+
+test "a move leaves the focus alone if it's outside the notebook" {
+  tab = open_game([:drop(:d)])
+  tab.focus("Linger")
+  for _ in 0..2 { tab.press("enter") }
+  expect tab.is_focused("Linger") and is_at(tab, "Monday 9:06", "12D")
 }
