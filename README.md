@@ -24,6 +24,9 @@ Choose a column, by a click or with the keys A to E. You have from 9:00 until 10
 | Write | 1, 2, … | 3 | Puts news in the soap, where it lasts for 15 minutes or until ten. |
 | Go home | H | | Ends the day. News keeps until tomorrow, and so does a half-read strip. |
 
+While the notebook has the focus, by a click or by Tab, it's outlined, and ↓ and ↑ scroll and make no
+move. Escape leaves it, and so does any move. The other keys work there as they do elsewhere.
+
 A message never names its reader. Look for the same thing in two strips, or for a face in a thought.
 Two of the six stories need an answer carried back. There are 999 towers, each cast from its number
 out of nine plots, and the week is saved in your browser as you go. On Friday evening, click a window
@@ -64,6 +67,7 @@ The proofs stop at the value of a week. They don't cover the casting that feeds 
 replaying of its moves, or anything that the page shows. These are **only tested**.
 
 - That each button and key asks for the right move, and that a reload replays the same week.
+- That reading or scrolling the notebook makes no move, and that Escape or a move leaves it.
 - That neither a doubled Enter nor a press in a tab that's out of date loses a day or a week.
 - That a tower's number still means the same people. A test has a fingerprint of all 999 casts, and
   another opens a save that's written out by hand.

@@ -31,7 +31,7 @@
 
 h1 { margin: 0 auto 0 0; font-size: 1.35rem; font-weight: 700; white-space: nowrap }
 
-.stage { grid-area: stage; position: relative; border-right: var(--outline) }
+.stage { grid-area: stage; position: relative; border-right: var(--outline); outline: 0 }
 
 .picture, #tower { display: block; width: 100%; height: 100% }
 #tower.choosing { cursor: pointer }
@@ -136,6 +136,18 @@ aside section { display: grid; gap: 0.6rem }
 @keyframes appear { from { opacity: 0 } }
 
 /* The notebook */
+
+/* It reaches the edges of the aside, so that a click on its margin or its scroll bar is a click in it. */
+aside .notebook {
+  flex: 1;
+  align-content: start;
+  gap: 1.4rem;
+  margin: -1.1rem;
+  padding: 1.1rem;
+
+  &:only-child { overflow-y: auto }
+  &:focus-within { outline: 3px solid #1f6f6b; outline-offset: -5px; background: var(--paper) }
+}
 
 aside h3 { color: var(--faint); font-size: 0.8rem; font-weight: 700; letter-spacing: 0.08em; text-transform: uppercase }
 

@@ -10,7 +10,7 @@ import ./views/help { Help }
 import ./views/keys
 import ./views/morning { Morning }
 import ./views/new_week { NewWeek }
-import ./views/notebook { LeadList, NewsList }
+import ./views/notebook { Notebook }
 import ./views/stage { Stage }
 import ./views/strip { Strip }
 import ./words/narration { narrate }
@@ -39,7 +39,7 @@ view Page() {
         <Icon name={icons.circle_question_mark}/>
       </ToolButton>
     </header>
-    <div class="stage" id="stage">
+    <div class="stage" id="stage" tabindex="-1">
       <Stage/>
       if game.week.seat() is some(seat) {
         <ShiftClock seat={seat}/>
@@ -56,8 +56,7 @@ view Page() {
         <button class="inked next" on.click={@is_starting_over = true}>"Wash another week"</button>
       } else {
         if game.week.seat() is none { <Morning/> }
-        <NewsList/>
-        <LeadList/>
+        <Notebook on.leave={Window.focus("stage")}/>
       }
     </aside>
     if @is_starting_over { <NewWeek on.close={@is_starting_over = false}/> }

@@ -29,11 +29,11 @@ test "a doubled Enter, on any control, neither erases the week nor cuts a day sh
   set_time_limit(120s)
   moves = each(two_secrets, two_secrets + rest_of_week(0), two_secrets + rest_of_week(4))
   tab = open_game(moves)
-  for control in 1..=tab.count(css("button:enabled, select")) {
+  for control in 1..=tab.count(css("button:enabled, select, .notebook")) {
     tab.store(:local, "week", json.encode(game.Saved { moves }))
     tab.reload()
     for _ in 0..control { tab.press("tab") }
-    expect tab.count(css("button:focus, select:focus")) == 1
+    expect tab.count(css("button:focus, select:focus, .notebook:focus")) == 1
     for _ in 0..2 { tab.press("enter") }
 
     saved = json.decode<game.Saved>(tab.stored(:local, "week") else panic("nothing is saved"))

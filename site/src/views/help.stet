@@ -36,5 +36,8 @@ pub view Help(on.close) {
     <p class="hint">
       "A to E choose a column. 1 writes the first piece of news that you carry, 2 the second, and so on."
     </p>
+    <p class="hint">
+      "Click in the notebook or Tab to it, and ↓ and ↑ scroll it until you press Escape or make a move."
+    </p>
   </dialog.Dialog>
 }

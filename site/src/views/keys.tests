@@ -35,6 +35,12 @@ test "keys spend no minutes while the help is open" {
   expect tab.is_visible("Monday 9:03")
 }
 
+test "the help says how to scroll the notebook, and how to leave it" {
+  tab = open_game([])
+  tab.click("How to play")
+  expect tab.has_text(role(:dialog), "↓ and ↑ scroll it until you press Escape or make a move.")
+}
+
 // Leaves the seat at 9E at 9:11 on Tuesday, with two pieces of news and three people to watch.
 const full_notebook: List<Move> = two_secrets
   + [Move.go_home, :drop(:e), :work(:tap)]

@@ -8,10 +8,31 @@ import ../words/messages { message }
 import ../words/narration { when_there }
 import ./vignette { Vignette }
 
-pub view NewsList() {
+// While this has the focus, the arrow keys scroll it. `on.leave` asks for the focus to be taken
+// away.
+pub view Notebook(on.leave) {
+  task leave_after_move {
+    restart on game.week.seat()
+
+    if not Window.find(".notebook:focus-within", "class").is_empty() { on.leave() }
+  }
+
+  <section
+    class="notebook"
+    aria-label="Notebook"
+    tabindex="0"
+    on.keydown.down={event.stop_propagation()}
+    on.keydown.escape={on.leave()}
+  >
+    <NewsList/>
+    <LeadList/>
+  </section>
+}
+
+view NewsList() {
   live carried = carried_news(game.week)
 
-  <section class="news" tabindex="-1">
+  <section class="news">
     <h3>"News you carry"</h3>
     if @carried.is_empty() {
       <p class="hint">
@@ -45,7 +66,7 @@ view NewsEntry(item: Witnessed) {
   </li>
 }
 
-pub view LeadList() {
+view LeadList() {
   // Those who can still be reached today come first.
   live listed =
     game.leads.sorted_by(lead => not lead.whereabouts.any(place => is_ahead(game.week, place)))
