@@ -32,6 +32,12 @@ pub fn rest_of_week(days: Size) -> List<Move> {
 pub const note_for_uri: List<Move> =
   [Move.drop(:a)] + lowers(11) + [Move.work(:write(:secret(:cat)))]
 
+// Leaves the seat at 9E at 9:11 on Tuesday, with two pieces of news and three people to watch.
+pub const full_notebook: List<Move> = two_secrets
+  + [Move.go_home, :drop(:e), :work(:tap)]
+  + lowers(2)
+  + [Move.work(:tap), :work(:lower), :work(:tap)]
+
 pub fn click_all(tab: BrowserTab, targets: [Str]) {
   for target in targets { tab.click(target) }
 }

@@ -1,6 +1,11 @@
 // What a descent shows on screens of several sizes.
-import test_tabs { BoundingBox, BrowserTab, css, role }
-import ./playing { click_all, open_game }
+import json
+import test_tabs { BoundingBox, BrowserTab, TestColor, css, role, wait }
+import ./game { Saved }
+import ./paint/layout { close_up, pane, window_left, window_top }
+import ./playing { click_all, full_notebook, lowers, open_game, rest_of_week, two_secrets }
+import ./rules/tower { Room }
+import ./rules/week { Move }
 
 with test_tabs
 
@@ -59,5 +64,94 @@ test "Wednesday's time keeps to one line, and the buttons keep still as someone 
   at_first = buttons(tab)
   tab.click("Linger")
   expect tab.is_visible("Robin in 11E")
+  expect buttons(tab) == at_first
+}
+
+// The window is drawn on the canvas. So this asks the camera where it is, and checks that its frame
+// is really there.
+fn washers_window(tab: BrowserTab) -> BoundingBox {
+  wait(2s)
+  canvas = tab.bounding_box(css("#tower"))
+  covered = if canvas.overlaps(tab.bounding_box(css(".strip"))) { 0.25 } else { 0.0 }
+  (any_room, aspect) = (Room { column: :a, floor: 1 }, canvas.width / canvas.height)
+  view = close_up(any_room, aspect, covered).sees(aspect)
+  scale = canvas.height / view.height
+  (x, y) = ((window_left(:a) - view.x) * scale, (window_top(1) - view.y) * scale)
+  (width, height) = (pane.width * scale, pane.height * scale)
+  for (across, down) in [(x, y), (x + width, y + height)] {
+    expect tab.color_at(css("#tower"), across, down)
+      == TestColor { r: 0x2a, g: 0x24, b: 0x38, a: 255 }
+  }
+
+  BoundingBox { x: canvas.x + x, y: canvas.y + y, width, height }
+}
+
+fn expect_all_readable(tab: BrowserTab) {
+  glass = washers_window(tab)
+  expect holds(tab.bounding_box(css("#tower")), glass) and glass.width >= 200.0
+  parts = tab.bounding_boxes(css(".clock, .strip, .dock p, .controls button, aside")) + [glass]
+  for i, part in parts { expect not parts[..i].any(other => other.overlaps(part)) }
+
+  strip = tab.bounding_box(css(".strip"))
+  for panel in tab.bounding_boxes(css(".strip :is(.vignette, .unread)")) {
+    expect holds(strip, panel) and panel.width >= 110.0
+  }
+
+  // At any of the clock's sizes, a second line would make it taller than this.
+  expect tab.bounding_box(css(".clock h2")).height < 35.0
+  for part in ["html", ".clock", ".controls", ".notebook"] {
+    expect not tab.overflows_horizontally(css(part))
+  }
+}
+
+const wednesday: List<Move> = two_secrets + rest_of_week(1) + [Move.drop(:e)]
+
+const long_line: List<Move> = [Move.drop(:a)]
+  + lowers(5)
+  + List.filled(6, Move.work(:linger))
+  + [Move.go_home, :drop(:a)]
+  + lowers(9)
+  + [Move.work(:write(:secret(:job)))]
+  + lowers(2)
+  + List.filled(3, Move.work(:linger))
+  + [Move.work(:tap), :work(:tap)]
+
+// These have a whole strip, an empty room, the widest time, a full notebook and a line of two
+// reports.
+const hard_moments: List<List<Move>> = [
+  two_secrets,
+  wednesday + lowers(1),
+  wednesday + List.filled(29, Move.work(:linger)),
+  full_notebook,
+  long_line,
+]
+
+const other_screens: List<Screen> = [(700, 720), (768, 1024), (960, 560), (1280, 450), (1920, 1080)]
+
+test "on screens of many shapes, no part of a descent is cut off, covered, tiny or moved" {
+  set_time_limit(120s)
+  screen = each(screens + other_screens)
+  tab = open_game([:drop(:d)])
+  tab.resize(screen.0, screen.1)
+  at_first = buttons(tab)
+  for moves in hard_moments {
+    tab.store(:local, "week", json.encode(Saved { moves }))
+    expect_all_in_view(tab, screen)
+    expect_all_readable(tab)
+    expect buttons(tab) == at_first
+  }
+
+  expect tab.has_text(role(:status), "Above you, Billie has read the soap on 3A!")
+}
+
+test "the end of the notebook can be read without losing sight of the descent" {
+  set_time_limit(120s)
+  screen = each(screens)
+  tab = open_game(full_notebook)
+  tab.resize(screen.0, screen.1)
+  at_first = buttons(tab)
+  tab.click(css(".leads li:last-child"))
+  expect_all_in_view(tab, screen)
+  tab.press("t")
   expect buttons(tab) == at_first
 }

@@ -1,7 +1,7 @@
 import json
 import test_tabs { BrowserTab, becomes_true, css, role }
 import ../game { Saved }
-import ../playing { lowers, open_game, two_secrets }
+import ../playing { full_notebook, lowers, open_game, two_secrets }
 import ../rules/week { Move }
 
 with test_tabs
@@ -40,12 +40,6 @@ test "the help says how to scroll the notebook, and how to leave it" {
   tab.click("How to play")
   expect tab.has_text(role(:dialog), "↓ and ↑ scroll it until you press Escape or make a move.")
 }
-
-// Leaves the seat at 9E at 9:11 on Tuesday, with two pieces of news and three people to watch.
-const full_notebook: List<Move> = two_secrets
-  + [Move.go_home, :drop(:e), :work(:tap)]
-  + lowers(2)
-  + [Move.work(:tap), :work(:lower), :work(:tap)]
 
 fn is_at(tab: BrowserTab, time: Str, window: Str) -> Bool {
   picture = tab.attribute(css("#tower"), "aria-label") else return false
