@@ -27,6 +27,11 @@ Choose a column, by a click or with the keys A to E. You have from 9:00 until 10
 While the notebook has the focus, by a click or by Tab, it's outlined, and ↓ and ↑ scroll and make no
 move. Escape leaves it, and so does any move. The other keys work there as they do elsewhere.
 
+After every move of a descent, the clock, the window, the strip, the line under the window and the
+four buttons are all on screen, and none covers another. The buttons keep their places, and the day
+and time keep to one line. The notebook may need scrolling. On a phone it's below the buttons, or
+beside them if the phone is held sideways.
+
 A message never names its reader. Look for the same thing in two strips, or for a face in a thought.
 Two of the six stories need an answer carried back. There are 999 towers, each cast from its number
 out of nine plots, and the week is saved in your browser as you go. On Friday evening, click a window
@@ -79,7 +84,9 @@ replaying of its moves, or anything that the page shows. These are **only tested
   whole weeks.
 - That the glass shows every wet note, and that you're told the last minute when one can be read.
 - That each secret has a picture in common with its reader's trouble.
-- The rest of the notebook and of Friday's account, such as which stories count as missed, and the
+- That a descent fits at 667 by 375, 844 by 390, 940 by 700, 390 by 800, 1280 by 800 and six other
+  sizes, with the strip's panels at least 110 pixels wide.
+- The rest of the notebook and of Friday's account, such as which stories count as missed, and their
   phone layout. Page tests read back the words and figures, and a few pixels of the drawing.
 
 The rest of the drawing was checked by eye. Tests check when a chime is chosen, but nobody has
@@ -98,6 +105,7 @@ listened to the sounds.
 - No story runs out before Friday.
 - Soap that's still wet can be read after you've moved on, or gone home. You're told when it is.
   If that story has more to come, the notebook gets the reader's picture and new diary.
+- An empty room has a blank strip, on a screen of any size.
 - A window holds several notes at once, and each dries in its own time.
 - If another tab has played on without this one hearing, a press here only brings it up to date.
 - If the saved week can't be read, the page says so and offers a new one. The old text is kept in

@@ -93,11 +93,12 @@ aside section { display: grid; gap: 0.6rem }
   right: 1rem;
   display: grid;
   gap: 0.25rem;
-  width: 15rem;
+  min-width: 15rem;
   padding: 0.45rem 0.8rem;
   font-size: 0.8rem;
   font-variant-numeric: tabular-nums;
 
+  h2 { white-space: nowrap }
   progress { width: 100% }
   &.late p { color: #b3261e }
 }
@@ -126,7 +127,6 @@ aside section { display: grid; gap: 0.6rem }
 
   h3 { font-size: 1.1rem; font-weight: 700; text-align: center }
   .vignette { animation: appear 0.5s }
-  &.vacant { visibility: hidden }
 }
 
 .vignette, .unread { display: block; width: 100%; aspect-ratio: 8 / 5; border-radius: 2px; outline: var(--outline) }
@@ -227,26 +227,37 @@ button.story {
   .hint { margin-top: 0.8rem }
 }
 
-/* On a narrow screen nothing lies over the canvas, and the page scrolls. */
+/* On a narrow screen the notebook is below the stage, and the page scrolls. */
 
 @media (width < 60rem) {
   .game { display: block; height: auto; min-height: 100dvh }
   .game > header { padding-block: 0.2rem }
-  .stage { display: flex; flex-direction: column; border-right: 0; border-bottom: var(--outline) }
-  #tower { height: min(60vw, 50svh) }
-  #tower.choosing { height: 58svh }
+  .stage { height: 58svh; border-right: 0; border-bottom: var(--outline) }
+  .chapters section { width: 8.5rem }
+}
 
-  .clock, .dock, .strip {
+/* On a small or short screen nothing lies over the canvas, as views/stage.stet knows. The stage's
+   height is fixed, so a long sentence takes its room from the canvas, and the buttons keep still. */
+
+@media (width < 64rem) or (height < 35rem) {
+  .descent .stage {
+    display: grid;
+    grid-template: "clock" "picture" minmax(0, 1fr) "strip" "line" "controls" / minmax(0, 1fr);
+    height: min(80vw + 13.5rem, max(72svh, 30rem));
+  }
+
+  .picture { grid-area: picture }
+
+  .clock, .strip {
     position: static;
-    width: 100%;
-    max-width: none;
+    width: auto;
     border: 0;
     border-radius: 0;
     box-shadow: none;
   }
 
   .clock {
-    order: -1;
+    grid-area: clock;
     grid-template-columns: auto 1fr;
     align-items: baseline;
     font-size: 0.75rem;
@@ -257,7 +268,9 @@ button.story {
   }
 
   .strip {
-    grid-template-columns: repeat(3, minmax(0, 1fr));
+    grid-area: strip;
+    grid-template-columns: repeat(3, minmax(0, 10rem));
+    place-content: center;
     gap: 0.3rem 0.6rem;
     padding-top: 0.3rem;
     border-top: var(--outline);
@@ -265,13 +278,65 @@ button.story {
     rotate: none;
 
     h3 { grid-column: 1 / -1; font-size: 0.9rem }
-    &.vacant { visibility: visible }
   }
 
-  /* The buttons mustn't move under a thumb when the sentence above them grows. */
-  .dock p { min-height: 3.9em; font-size: 0.9rem }
-  .dock { padding-top: 0.2rem; gap: 0.2rem }
+  .dock { display: contents }
+  .dock p { grid-area: line; min-height: 4.4em; padding: 0.2rem 0.8rem; font-size: 0.9rem }
+  .controls { grid-area: controls; padding: 0 0.8rem 0.85rem }
   .controls button { font-size: 0.85rem }
   .controls svg { display: none }
-  .chapters section { width: 8.5rem }
+
+  /* If there's room for the notebook, it scrolls by itself, so the stage stays in sight. */
+  @media (height >= 44rem) {
+    .game.descent {
+      display: grid;
+      grid-template: "header" "stage" "side" minmax(0, 1fr) / minmax(0, 1fr);
+      height: 100dvh;
+    }
+  }
+
+  /* Sideways, the strip and the notebook go on either side of the window. */
+  @media (orientation: landscape) and (width >= 35rem) {
+    .game.descent {
+      display: grid;
+      grid-template: "stage header" "stage side" minmax(0, 1fr) / minmax(0, 1fr) clamp(14rem, 32vw, 23rem);
+      height: 100dvh;
+    }
+
+    /* The strip is no wider than will let three panels fit between the clock and the buttons. */
+    .descent .stage {
+      grid-template:
+        "clock clock"
+        "strip picture" minmax(0, 1fr)
+        "strip line"
+        "controls controls"
+        / min(32%, 53dvh - 3.7rem) minmax(0, 1fr);
+      height: auto;
+      border-right: var(--outline);
+      border-bottom: 0;
+    }
+
+    .clock { padding-block: 0.25rem 0.35rem }
+
+    .strip {
+      grid-template-columns: minmax(0, 1fr);
+      gap: 0.4rem;
+      padding: 0 0.6rem 0.3rem;
+      border-top: 0;
+
+      h3 { font-size: 0.8rem; white-space: nowrap }
+    }
+
+    .dock p { padding-inline: 0.4rem; font-size: 0.85rem }
+    .controls { padding: 0.3rem 0.5rem 0.5rem }
+    .controls button { padding-block: 0.15rem }
+
+    @media (width < 60rem) {
+      .descent > header { padding-inline: 0.6rem 0 }
+      .descent h1 { font-size: 0.95rem }
+      .descent .entries > li { flex-wrap: wrap; row-gap: 0.3rem }
+      .descent .leads li > div { flex: 1 6.5rem }
+      .descent .news q { flex-basis: 100%; order: -1 }
+    }
+  }
 }

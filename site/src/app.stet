@@ -19,14 +19,18 @@ import ./words/narration { narrate }
 task keep_stage_in_view {
   restart on game.week.seat()
 
-  if game.week.seat() is not none { Window.scroll_into_view("stage") }
+  if game.week.seat() is not none { Window.scroll("html", 0, 0) }
 }
 
 view Page() {
   var is_starting_over = false
   var shows_help = false
 
-  <main class="game light" on.keydown={keys.press(event)}>
+  <main
+    class="game light"
+    class.descent={game.week.seat() is not none}
+    on.keydown={keys.press(event)}
+  >
     <header>
       <h1>"One Drop a Day"</h1>
       <ToolButton label={if sound.is_muted { "Unmute" } else { "Mute" }} on.press={sound.toggle()}>

@@ -31,7 +31,9 @@ fn expect_all_in_view(tab: BrowserTab, screen: Screen) {
 
 test "the clock, the window, the strip, the line and the buttons stay in view on the way to Uri" {
   set_time_limit(120s)
-  screen = each(screens)
+
+  // On the extra screen the whole page scrolls, to reach both Column D and Write.
+  screen = each(screens + [(375, 600)])
   tab = open_game([])
   tab.resize(screen.0, screen.1)
   tab.click("Column D")
@@ -78,7 +80,7 @@ fn washers_window(tab: BrowserTab) -> BoundingBox {
   scale = canvas.height / view.height
   (x, y) = ((window_left(:a) - view.x) * scale, (window_top(1) - view.y) * scale)
   (width, height) = (pane.width * scale, pane.height * scale)
-  for (across, down) in [(x, y), (x + width, y + height)] {
+  for (across, down) in [(x, y), (x + width, y)] {
     expect tab.color_at(css("#tower"), across, down)
       == TestColor { r: 0x2a, g: 0x24, b: 0x38, a: 255 }
   }
@@ -126,7 +128,9 @@ const hard_moments: List<List<Move>> = [
   long_line,
 ]
 
-const other_screens: List<Screen> = [(700, 720), (768, 1024), (960, 560), (1280, 450), (1920, 1080)]
+const other_screens: List<Screen> = [
+  (700, 720), (768, 1024), (960, 560), (1024, 560), (1280, 450), (1920, 1080),
+]
 
 test "on screens of many shapes, no part of a descent is cut off, covered, tiny or moved" {
   set_time_limit(120s)

@@ -95,7 +95,7 @@ fn wanted_camera(aspect: F64) -> Camera {
   if friday.attention.zoomed is some(room) { return layout.neighborhood(room, aspect) }
   seat = game.week.seat() else return layout.whole_tower(aspect)
 
-  // On a wide screen, style.css lays the comic strip over the left quarter of the canvas.
-  covered = if Window.matches_media("(width >= 60rem)") { 0.25 } else { 0.0 }
+  // On a large screen, style.css lays the comic strip over the left quarter of the canvas.
+  covered = if Window.matches_media("(width >= 64rem) and (height >= 35rem)") { 0.25 } else { 0.0 }
   layout.close_up(seat.room, aspect, covered)
 }

@@ -7,7 +7,7 @@ import ../rules/logbook { Stop }
 import ./vignette { Vignette }
 
 pub view Strip(seat: Stop) {
-  <section class="strip" class.vacant={seat.sight is none} aria-label="This window's strip">
+  <section class="strip" aria-label="This window's strip">
     if seat.sight is some(sight) {
       <h3>"{game.week.occupants[sight.who].person.name} in {seat.room.label()}"</h3>
     } else {
