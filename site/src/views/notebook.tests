@@ -51,3 +51,16 @@ test "a tap as someone walks in puts no panel of their strip in the notebook" {
   expect tab.attribute(css(".leads canvas"), "aria-label")
     == "Zia can spare you a look at the diary."
 }
+
+test "someone who leaves while a note is being written is named, once" {
+  tuesday = [Move.go_home, :drop(:e)] + lowers(2) + List.filled(3, Move.work(:linger))
+  tab = open_game(two_secrets + tuesday)
+  expect tab.is_visible("Mika in 10E")
+  tab.click("Write: Zia has found a ring")
+  expect tab.is_visible("Tuesday 9:15")
+  expect tab.texts(role(:status))
+    == ["Mika has just left the room, but the soap can be read as late as 9:29."]
+  tab.click(cat_news)
+  expect tab.is_visible("Tuesday 9:18")
+  expect tab.texts(role(:status)) == ["Nobody is in, but the soap can be read as late as 9:32."]
+}
