@@ -75,6 +75,27 @@ test "the player is told of each reading by the move in which it happens, and of
   expect at_the_window >= 10 and above >= 10 and after_hours >= 10
 }
 
+test "when a room empties in front of the washer, the line names just those who were in it" {
+  set_time_limit(120s)
+  var during_notes = 0, otherwise = 0
+  for number in 801..=999 {
+    play_week(number, (before, week) => {
+      seat = week.seat() else return
+      (subject, rest) = narrate(week, seat).cut_text(" just left the room")
+      has_emptied = seat.sight is none and before.seat()?.room == seat.room
+      for occupant in before.occupants {
+        has_left = has_emptied and occupant.room_at(before.day, before.minute()) == seat.room
+        is_named = rest is not none and subject.words().list().has(occupant.person.name)
+        expect is_named == has_left
+        if not has_left { continue }
+        if seat.deed is :write(_) { during_notes += 1 } else { otherwise += 1 }
+      }
+    })
+  }
+
+  expect during_notes >= 10 and otherwise >= 10
+}
+
 test "the notebook has only news whose strip was shown whole, and people who were seen or have read" {
   set_time_limit(120s)
   for number in 301..=400 {

@@ -38,6 +38,27 @@ test "someone who walks out in the middle of a strip is said to have left" {
     == "Ben has just left the room."
 }
 
+test "a reader who leaves in the minute that their note is finished is named, and hasn't read it" {
+  var week = week_with_news()
+  expect line_after(edit week, [:lower, :linger, :linger, :write(:secret(:cat))])
+    == "Ben has just left the room, but the soap can be read as late as 9:29."
+  expect not week.ends_well(:cat)
+}
+
+test "two who leave a reunion together are both named" {
+  var week = sample_week()
+  apology = Deed.write(:secret(:friends))
+  week.play(:drop(:b))
+  work(edit week, [:linger, :linger, :lower, apology, :lower, :linger, :linger, :linger])
+  week.play(:go_home)
+  week.play(:drop(:b))
+
+  // This ends at 10B at 9:39, a minute before they part.
+  work(edit week, [Deed.write(:answer(:friends)), :lower, :lower] + List.filled(15, Deed.linger))
+  (deed, ending) = each((apology, ", but the soap can be read as late as 9:56."), (Deed.tap, "."))
+  expect line_after(edit week, [deed]) == "Cleo and Dev have just left the room{ending}"
+}
+
 test "lingering isn't suggested when there's no time for it" {
   var week = week_with_news()
   expect line_after(edit week, List.filled(26, Deed.linger) + [Deed.lower])
