@@ -82,6 +82,7 @@ replaying of its moves, or anything that the page shows. These are **only tested
 - Which scene plays when no news is being given away, that you're told of each reading, and that
   the notebook has only the pictures and whereabouts that you've earned. Tests play hundreds of
   whole weeks.
+- That whoever leaves a room empty in front of you is named, and nobody else.
 - That the glass shows every wet note, and that you're told the last minute when one can be read.
 - That each secret has a picture in common with its reader's trouble.
 - That a descent fits at 667 by 375, 844 by 390, 940 by 700, 390 by 800, 1280 by 800 and six other
@@ -106,6 +107,7 @@ listened to the sounds.
 - Soap that's still wet can be read after you've moved on, or gone home. You're told when it is.
   If that story has more to come, the notebook gets the reader's picture and new diary.
 - An empty room has a blank strip, on a screen of any size.
+- If a room empties while you linger, tap or write, the line names whoever was in it as you began.
 - A window holds several notes at once, and each dries in its own time.
 - If another tab has played on without this one hearing, a press here only brings it up to date.
 - If the saved week can't be read, the page says so and offers a new one. The old text is kept in

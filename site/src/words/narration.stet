@@ -56,22 +56,30 @@ pub fn tally(week: Week) -> Text {
 }
 
 fn about_empty_room(week: Week, seat: Stop) -> Text {
+  departure = just_left(week, seat)
   if seat.deed is :write(_) {
     last_wet_minute = min(seat.minute + soap_minutes - 1, shift_minutes)
-    return "Nobody is in, but the soap can be read as late as {clock_time(last_wet_minute)}."
+    absence = departure else "Nobody is in"
+    return "{absence}, but the soap can be read as late as {clock_time(last_wet_minute)}."
   }
 
-  if just_left(week, seat) is some(sight) {
-    return "{week.occupants[sight.who].person.name} has just left the room."
-  }
+  if departure is some(words) { return "{words}." }
 
   owner = week.owner_of(seat.room) else return "Nobody is in."
   "Nobody is in. This is {owner.person.name}'s desk."
 }
 
-fn just_left(week: Week, seat: Stop) -> Sight? {
+// Names whoever was in this empty room when the deed began.
+fn just_left(week: Week, seat: Stop) -> Text? {
+  if seat.deed == :lower { return none }
   previous = try week.log.stops.get(week.log.stops.size - 2)
-  if seat.deed == :lower { none } else { previous.sight }
+  sight = try previous.sight
+  if sight.scene is :reunion(plot) {
+    (keeper, seeker) = (week.who_plays(:keeper(plot)), week.who_plays(:seeker(plot)))
+    return "{keeper.person.name} and {seeker.person.name} have just left the room"
+  }
+
+  "{week.occupants[sight.who].person.name} has just left the room"
 }
 
 fn about_sight(week: Week, seat: Stop, sight: Sight) -> Text {
