@@ -21,6 +21,7 @@ Choose a column, by a click or with the keys A to E. You have from 9:00 until 10
 | Lower | ↓ | 2 | Washes the next window down, and shows a panel of its strip. |
 | Linger | L | 2 | Shows the next of the strip's three panels. Some strips end in news. |
 | Tap | T | 1 | Gets you a look at that person's diary, which is the same every day. |
+| Gossip | G | 1 | Gets you a rumor from a bystander whose whole strip you've watched. |
 | Write | 1, 2, … | 3 | Puts news in the soap, where it lasts for 15 minutes or until ten. |
 | Go home | H | | Ends the day. News keeps until tomorrow, and so does a half-read strip. |
 
@@ -28,7 +29,7 @@ While the notebook has the focus, by a click or by Tab, it's outlined, and ↓ a
 move. Escape leaves it, and so does any move. The other keys work there as they do elsewhere.
 
 After every move of a descent, the clock, the window, the strip, the line under the window and the
-four buttons are all on screen, and none covers another. The buttons keep their places, and the day
+five buttons are all on screen, and none covers another. The buttons keep their places, and the day
 and time keep to one line. The notebook may need scrolling. On a phone it's below the buttons, or
 beside them if the phone is held sideways.
 
@@ -36,6 +37,25 @@ A message never names its reader. Look for the same thing in two strips, or for 
 Two of the six stories need an answer carried back. There are 999 towers, each cast from its number
 out of nine plots, and the week is saved in your browser as you go. On Friday evening, click a window
 or pick it from the list to see it close up.
+
+## Gossip
+
+You can gossip when a bystander is at your window, you've watched all three panels of that person's
+strip this week, they haven't gossiped today, and it will be done by ten. At the end of their strip,
+the line invites you to, or says why you can't.
+
+- **Whom it's about** is chosen as the minute ends, from the people in the stories. It skips anyone
+  whom you've tapped or heard a rumor of, whose secret you've witnessed, or who has read your news.
+  Of the rest, it's the one whose errand's room is nearest, in floors plus columns. Ties go to the
+  lower floor, and then the earlier column. If nobody's left, the minute is still spent.
+- **You learn** their name, whether they have a secret or are troubled, and their errand's room and
+  hours, but never their desk. The bystander's bubble has their face and their story's picture.
+- **Hearsay isn't witnessing.** It turns no panel, gives you nothing to write, and changes no plans.
+- **In the notebook** they join People to watch, with the errand and who told you, beside your own
+  sightings. The rumor is their picture until you've seen them, and their diary replaces it.
+- **Each morning** a rumor is pinned to its room as a purple speech bubble, with the hours. The pins
+  of diaries and sightings are round and gold. Every pin has its person's name.
+- **On Friday** a story is "Only heard of" if you saw neither of its people, but heard of either.
 
 ## The rules it keeps
 
