@@ -1,5 +1,7 @@
 // Whole weeks in real towers, for what no claim reaches: the words and pictures that follow a move.
+import codec
 import random
+import sha256
 import ./comic/shot { Acting, beats_shown, shot_at, shot_of, shot_of_lead }
 import ./rules/casting { TowerNumber, cast }
 import ./rules/logbook { Deed }
@@ -7,7 +9,7 @@ import ./rules/notebook { carried_news, leads }
 import ./rules/stories { stories_of }
 import ./rules/tower { Column }
 import ./rules/week { Move, Week }
-import ./words/narration { narrate, recap }
+import ./words/narration { narrate, recap, when_there }
 
 // Moves that were wholly random would hardly ever deliver anything. So this washer tends to stay
 // for a secret, and to write where its reader will be at some time of the day.
@@ -157,4 +159,33 @@ test "nobody is shown relieved or reunited before their news has come, or worrie
       }
     })
   }
+}
+
+// This was recorded before there was gossip. If it changes, so do the weeks that players have
+// saved.
+test "weeks without gossip have the stops, readings, leads and outcomes that they always had" {
+  set_time_limit(120s)
+  var hash = sha256.Sha256()
+  for number in 1..=100 {
+    play_week(number, (_, week) => {
+      if week.seat() is some(seat) {
+        hash.add("{seat.room.label()} {seat.minute} {shot_at(week, seat).description()}")
+      }
+
+      for occupant in week.occupants {
+        if occupant.reading is some(reading) { hash.add("{occupant.person.name} {reading.minute}") }
+      }
+
+      for lead in leads(week) {
+        hash.add(shot_of_lead(week, lead).description())
+        for place in lead.whereabouts { hash.add(place.room.label() + when_there(place.presence)) }
+      }
+
+      if week.is_over {
+        hash.add(stories_of(week).map(story => story.outcome.name).join(" "))
+      }
+    })
+  }
+
+  expect codec.hex(hash.digest()[..8]) == "ba6ce9d92e4c6dbc"
 }
