@@ -4,7 +4,7 @@ import storage
 import ./rules/notebook { carried_news }
 import ./rules/week { Move, Week }
 
-pub type Cue = squeak | tick | knock | scribble | discovery | delivery | home_time
+pub type Cue = squeak | tick | knock | scribble | whisper | discovery | delivery | home_time
 
 // `pitches` are in hertz, and each slides to `slide` times its own. The rest are in seconds.
 type Tune { pitches: List<F64>, gap: F64 = 0.1, length: F64 = 0.1, slide: F64 = 1.0 }
@@ -14,6 +14,7 @@ table tune_of(cue: Cue) -> Tune {
   :tick      => Tune { pitches: [520.0, 390.0], gap: 0.18, length: 0.05 }
   :knock     => Tune { pitches: [240.0, 240.0, 240.0], gap: 0.17, length: 0.08, slide: 0.5 }
   :scribble  => Tune { pitches: [800.0, 950.0, 760.0, 1000.0], gap: 0.14, slide: 1.3 }
+  :whisper   => Tune { pitches: [1500.0, 1300.0, 1400.0], gap: 0.08, length: 0.06, slide: 0.8 }
   :discovery => Tune { pitches: [659.0, 988.0], length: 0.7 }
   :delivery  => Tune { pitches: [523.0, 659.0, 784.0, 1047.0, 1319.0], gap: 0.13, length: 1.0 }
   :home_time => Tune { pitches: [523.0, 392.0, 330.0, 262.0], gap: 0.16, length: 0.7 }
@@ -35,6 +36,7 @@ pub fn cue_for(move: Move, before: Week, after: Week) -> Cue {
     :work(:linger) => :tick
     :work(:tap) => :knock
     :work(:write(_)) => :scribble
+    :work(:gossip) => :whisper
     :go_home => :home_time
   }
 }

@@ -1,6 +1,6 @@
 import test_tabs
 import ./playing { open_game }
-import ./rules/samples { sample_week }
+import ./rules/samples { sample_week, week_at_edie, work }
 
 test "only finding news and delivering it get a chime" {
   cat_news = Move.work(:write(:secret(:cat)))
@@ -12,6 +12,12 @@ test "only finding news and delivering it get a chime" {
   }
 
   expect cues == [:squeak, :tick, :discovery, :scribble, :squeak, :delivery]
+}
+
+test "a rumor is whispered, and gets no chime" {
+  var week = week_at_edie()
+  work(edit week, [:gossip])
+  expect cue_for(:work(:gossip), week_at_edie(), week) == :whisper
 }
 
 test "muting is remembered" with test_tabs {

@@ -1,13 +1,14 @@
 // The record of every stop that the washer has made. The seat is wherever the last stop was, and
 // the washer knows only what the stops showed, so the claims here bind the whole game.
-import ./drama { News, Scene, panels_per_scene }
+import ./drama { News, Plot, Scene, panels_per_scene }
+import ./people { Errand }
 import ./tower { Column, Day, Minute, Room }
 
-pub type Deed = lower | linger | tap | write(News)
+pub type Deed = lower | linger | tap | write(News) | gossip
 
 pub fn Deed.minutes(self) -> Int {
   match self {
-    :tap => 1
+    :tap | :gossip => 1
     :lower | :linger => 2
     :write(_) => 3
   }
@@ -16,10 +17,14 @@ pub fn Deed.minutes(self) -> Int {
 // `who` is a position in the week's list of occupants.
 pub data Sight { who: Size, scene: Scene }
 
-// `minute` is when the deed was finished, and `sight` is what the window showed then.
-pub data Stop { day: Day, minute: Minute, room: Room, deed: Deed, sight: Sight? }
+// What a bystander says of someone in a story, who is troubled if they haven't a secret.
+pub data Rumor { who: Size, plot: Plot, has_secret: Bool, errand: Errand }
 
-// A washer who is tapping or writing isn't following the scene.
+// `minute` is when the deed was finished, `sight` is what the window showed then, and `rumor` is
+// what the washer was told.
+pub data Stop { day: Day, minute: Minute, room: Room, deed: Deed, sight: Sight?, rumor: Rumor? = none }
+
+// A washer who is tapping, writing or gossiping isn't following the scene.
 pub fn Stop.is_watching(self) -> Bool { @deed is :lower | :linger }
 
 fn Stop.reveals(self, news: News) -> Bool { @is_watching() and @sight?.scene == :reveal(news) }
@@ -78,6 +83,12 @@ pub fn Logbook.panels_read(self, sight: Sight) -> Int {
 pub fn Logbook.has_tapped_for(self, who: Int) -> Bool {
   @stops.any(stop => stop.deed == :tap and stop.sight is some(sight) and sight.who == who)
 }
+
+pub fn Logbook.has_gossiped(self, who: Size, day: Day) -> Bool {
+  @stops.any(stop => stop.deed == :gossip and stop.day == day and stop.sight?.who == who)
+}
+
+pub fn Logbook.has_heard_of(self, who: Size) -> Bool { @stops.any(stop => stop.rumor?.who == who) }
 
 pub fn Logbook.column_on(self, day: Day) -> Column? {
   @stops.first_where(stop => stop.day == day)?.room.column

@@ -47,3 +47,11 @@ pub fn week_with_news() -> Week {
   work(edit week, [:linger, :linger])
   week
 }
+
+// Leaves the seat at 10A at 9:10, at the end of Edie's strip, after a glance at Ada and at Ben.
+pub fn week_at_edie() -> Week {
+  var week = sample_week()
+  week.play(:drop(:a))
+  work(edit week, [:lower, :lower, :linger, :linger])
+  week
+}

@@ -1,5 +1,6 @@
 // A week of descents: which moves are allowed, and what each one does.
 import ./drama { News, Part, Plot }
+import ./gossip { rumor_at, will_gossip }
 import ./logbook { Deed, Logbook, Sight, Stop }
 import ./people { Note, Occupant, Person, gives_away }
 import ./tower { Column, Day, Minute, Room, day_after, shift_minutes, top_floor }
@@ -97,6 +98,7 @@ pub fn Week.allows(self, move: Move) -> Bool {
     :lower => seat.room.floor > 1
     :linger | :tap => true
     :write(news) => @log.has_witnessed(news)
+    :gossip => will_gossip(@log, seat)
   }
 }
 
@@ -107,6 +109,13 @@ spec fn can_be_done(deed: Deed, seat: Stop, log: Logbook) -> Bool {
     :linger => minutes_left >= 2
     :tap => minutes_left >= 1
     :write(news) => minutes_left >= 3 and log.has_witnessed(news)
+    :gossip => minutes_left >= 1
+      and seat.sight is some(sight)
+      and sight.scene is :idle(_)
+      and log.stops.count(stop => stop.deed is :lower | :linger and stop.sight == sight) >= 3
+      and every stop in log.stops {
+        if stop.deed == :gossip and stop.day == seat.day { stop.sight?.who != sight.who }
+      }
   }
 }
 
@@ -195,7 +204,7 @@ spec fn carries_out(move: Move, from: Stop?, stop: Stop) -> Bool {
   move == :work(stop.deed) and stop.room.column == seat.room.column and match stop.deed {
     :lower => floors_down == 1 and minutes == 2
     :linger => floors_down == 0 and minutes == 2
-    :tap => floors_down == 0 and minutes == 1
+    :tap | :gossip => floors_down == 0 and minutes == 1
     :write(_) => floors_down == 0 and minutes == 3
   }
 }
@@ -212,7 +221,11 @@ fn Week.stop_at(edit self, room: Room, deed: Deed) {
   minute: Minute = since + deed.minutes()
   if deed is :write(news) { @notes.push(Note { news, room, day: @day, minute }) }
   pass_time(edit @occupants, @notes, @day, since, minute)
-  @log.add(Stop { day: @day, minute, room, deed, sight: sight_in(@occupants, room, @day, minute) })
+
+  // These come last, since someone may have just read the soap and changed their plans.
+  sight = sight_in(@occupants, room, @day, minute)
+  rumor = if deed == :gossip { rumor_at(room, @occupants, @log) } else { none }
+  @log.add(Stop { day: @day, minute, room, deed, sight, rumor })
 }
 
 // The office works on until ten, so soap that's still wet can be read after the washer has gone.
