@@ -1,6 +1,6 @@
 // The line under the window. It says what a move achieved, and leaves the story to the pictures.
-import ../rules/drama { Scene, panels_per_scene }
-import ../rules/logbook { Sight, Stop }
+import ../rules/drama { panels_per_scene }
+import ../rules/logbook { Rumor, Sight, Stop }
 import ../rules/notebook { Presence }
 import ../rules/people { Errand, Plan, soap_minutes }
 import ../rules/tower { Day, clock_time, shift_minutes }
@@ -94,9 +94,17 @@ fn about_sight(week: Week, seat: Stop, sight: Sight) -> Text {
     :tap => "{name}'s diary for every day: {diary(occupant.plan())}."
     :write(news) if occupant.person.part.plot() == news.plot() => "That's no news to {name}."
     :write(_) => "That doesn't concern {name}."
+    :gossip if seat.rumor is some(rumor) => about_rumor(week, name, rumor)
+    :gossip => "{name} has heard nothing new."
     _ if week.log.panels_read(sight) < panels_per_scene => about_half_read_strip(week, name)
-    else => about_whole_strip(week, name, sight.scene)
+    else => about_whole_strip(week, name, sight)
   }
+}
+
+fn about_rumor(week: Week, teller: Str, rumor: Rumor) -> Text {
+  name = week.occupants[rumor.who].person.name
+  state = if rumor.has_secret { "has a secret" } else { "is troubled" }
+  "{teller} says {name} {state}, and goes to {rumor.errand.room.label()} {hours(rumor.errand)}."
 }
 
 fn about_half_read_strip(week: Week, name: Str) -> Text {
@@ -107,14 +115,17 @@ fn about_half_read_strip(week: Week, name: Str) -> Text {
   "Linger to see what {name} does next, or move on."
 }
 
-fn about_whole_strip(week: Week, name: Str, scene: Scene) -> Text {
-  match scene {
+fn about_whole_strip(week: Week, name: Str, sight: Sight) -> Text {
+  match sight.scene {
     :reveal(news) | :hint(news) if week.is_delivered(news) => "You've already passed this on."
     :reveal(news) => "You have news: “{message(week, news)}.” Who needs to read that?"
     :hint(news) if week.log.has_witnessed(news) => "You already know {name}'s secret."
     :hint(_) => "{name} has a secret, but won't show it here. Tap to learn where and when."
     :worry(_) => "Something is troubling {name}. Someone in this tower has the answer."
-    :idle(_) => "It's just another morning for {name}. There's no news here."
+    :idle(_) if week.allows(:work(:gossip)) =>
+      "There's no news here, but you can gossip with {name}."
+    :idle(_) if week.log.has_gossiped(sight.who, week.day) => "{name} has already gossiped today."
+    :idle(_) => "There's no time today to gossip with {name}."
     :realization(_) | :relief(_) | :reunion(_) => "You did that, with a little soap."
   }
 }

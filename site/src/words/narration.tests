@@ -1,5 +1,5 @@
 import ../rules/logbook { Deed }
-import ../rules/samples { room, sample_week, week_with_news, work }
+import ../rules/samples { room, sample_week, week_at_edie, week_with_news, work }
 
 fn line_after(edit week: Week, deeds: [Deed]) -> Text {
   work(edit week, deeds)
@@ -89,4 +89,32 @@ test "a reader gets the news just when they're back by the time that the player 
       expect week.ends_well(:cat) == in_time.any(time => line.ends_with(time))
     }
   }
+}
+
+test "the end of a bystander's strip invites gossip, or says why there can't be any" {
+  var week = week_at_edie()
+  expect line_after(edit week, []) == "There's no news here, but you can gossip with Edie."
+  expect line_after(edit week, [:gossip, :linger]) == "Edie has already gossiped today."
+  week.play(:go_home)
+  week.play(:drop(:a))
+  expect line_after(edit week, [Deed.lower, :lower] + List.filled(26, Deed.linger))
+    == "There's no news here, but you can gossip with Edie."
+  expect line_after(edit week, [:linger]) == "There's no time today to gossip with Edie."
+}
+
+test "a rumor gives a name, a secret or a trouble, and an errand" {
+  var week = week_at_edie()
+  for line in [
+    "Edie says Ada has a secret, and goes to 12A 9:00–9:20.",
+    "Edie says Cleo has a secret, and goes to 12B 9:00–9:30.",
+    "Edie says Ben is troubled, and goes to 5D 9:15–9:30.",
+    "Edie says Dev is troubled, and goes to 3C 9:45–10:00.",
+  ] {
+    expect line_after(edit week, [:gossip]) == line
+    week.play(:go_home)
+    week.play(:drop(:a))
+    work(edit week, [:lower, :lower])
+  }
+
+  expect line_after(edit week, [:gossip]) == "Edie has heard nothing new."
 }
