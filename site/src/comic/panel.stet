@@ -1,10 +1,22 @@
 // The vocabulary that the comics are written in.
 
-pub type Pose = stand | hold | reach | ponder | clutch | slump | search | cheer | shrug | wave | run
+pub type Pose =
+  | stand
+  | hold
+  | reach
+  | ponder
+  | clutch
+  | slump
+  | search
+  | cheer
+  | shrug
+  | wave
+  | run
+  | whisper
 
 pub type Mood = calm | happy | fond | sad | cross | shocked | shifty | asleep
 
-// `partner` is the face of the other person in the story.
+// `partner` is the face of the other person in the story, or of whoever a rumor is about.
 pub type Prop =
   | partner
   | question

@@ -18,6 +18,18 @@ pub table emblem(news: News) -> Prop {
   :answer(_)         => :tickets
 }
 
+pub table secret_emblem_name(plot: Plot) -> Str {
+  :friends  => "a torn photo"
+  :job      => "a pink slip"
+  :flowers  => "a bouquet"
+  :cat      => "a cat"
+  :ring     => "a ring"
+  :birthday => "a cake"
+  :duet     => "a trumpet"
+  :fern     => "a fern"
+  :chess    => "a pawn"
+}
+
 pub table secret_panel(plot: Plot, beat: Beat) -> Panel {
   :friends  | 1 => Panel("gazes at half of a torn photo", :hold, :sad, holds: :photo)
   :friends  | 2 => Panel("writes to someone", :hold, :calm, holds: :letter, beside: :photo, thinks: [:partner])

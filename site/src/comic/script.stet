@@ -2,7 +2,7 @@
 import ../rules/drama { Plot, Scene }
 import ./panel { Beat, Panel, Prop }
 import ./pastimes { pastime_panel }
-import ./plots { answer_panel, emblem, secret_panel, worry_panel }
+import ./plots { answer_panel, emblem, secret_emblem_name, secret_panel, worry_panel }
 
 pub fn panel_of(scene: Scene, beat: Beat) -> Panel {
   match scene {
@@ -15,6 +15,12 @@ pub fn panel_of(scene: Scene, beat: Beat) -> Panel {
     :reunion(plot) => reunion_panel(beat, prize(plot))
     :idle(pastime) => pastime_panel(pastime, beat)
   }
+}
+
+// A rumor is a single panel, which belongs to no strip.
+pub fn rumor_panel(name: Str, plot: Plot) -> Panel {
+  caption = "whispers about {name} and {secret_emblem_name(plot)}"
+  Panel(caption, :whisper, :shifty, thinks: [:partner, emblem(:secret(plot))])
 }
 
 // Gives the thing that a plot's happy ending turns on.

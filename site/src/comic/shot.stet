@@ -6,9 +6,9 @@ import ../rules/people { Person }
 import ../rules/tower { Room }
 import ../rules/week { Week }
 import ./panel { Beat, Panel }
-import ./script { panel_of }
+import ./script { panel_of, rumor_panel }
 
-// The partner is drawn in thoughts, and in the room too if the two are together.
+// The partner is drawn in the bubble, and in the room too if the two are together.
 pub data Acting { names: Text, look: Size, partner_look: Size, is_together: Bool, panel: Panel }
 
 // `owner` is the look of whoever has their desk in the room.
@@ -29,10 +29,15 @@ pub fn shot_at(week: Week, stop: Stop) -> Shot {
     return shot_of(week, stop.room, sight, beats_shown(week, sight))
   }
 
-  reaction = if stop.deed == :tap {
-    Panel("can spare you a look at the diary", :wave, :calm, holds: :diary)
-  } else {
-    Panel("can only shrug at the soap", :shrug, :shifty, thinks: [:question])
+  if stop.rumor is some(rumor) {
+    subject = week.occupants[rumor.who].person
+    return staged(week, stop.room, sight, rumor_panel(subject.name, rumor.plot), about: subject)
+  }
+
+  reaction = match stop.deed {
+    :tap => Panel("can spare you a look at the diary", :wave, :calm, holds: :diary)
+    :gossip => Panel("has nothing to whisper", :shrug, :calm)
+    else => Panel("can only shrug at the soap", :shrug, :shifty, thinks: [:question])
   }
 
   staged(week, stop.room, sight, reaction)
@@ -55,9 +60,9 @@ pub fn empty_shot(week: Week, room: Room) -> Shot {
   Shot { room, owner: week.owner_of(room)?.person.look }
 }
 
-fn staged(week: Week, room: Room, sight: Sight, take panel: Panel) -> Shot {
+fn staged(week: Week, room: Room, sight: Sight, take panel: Panel, about: Person? = none) -> Shot {
   person = week.occupants[sight.who].person
-  partner = partner_of(week, person)
+  partner = about else partner_of(week, person)
   is_together = sight.scene is :reunion(_)
   names = if is_together { "{person.name} and {partner.name}" } else { person.name }
   Shot {

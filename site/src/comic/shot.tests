@@ -1,5 +1,5 @@
 import ../rules/casting { cast }
-import ../rules/samples { sample_week, week_with_news, work }
+import ../rules/samples { sample_week, week_at_edie, week_with_news, work }
 
 fn shown(week: Week) -> Text {
   shot_at(week, week.seat() else panic("on the roof")).description()
@@ -32,4 +32,28 @@ test "the face in a thought is that of the other person in the story" {
   acting = shot_at(week, week.seat() else panic("on the roof")).acting else panic("nobody is in")
   expect people.first_where(person => person.look == acting.look)?.name == "Amal"
   expect people.first_where(person => person.look == acting.partner_look)?.name == "Chidi"
+}
+
+test "a whisper has the face of the person it's about, and their story's picture" {
+  people = cast(566).people
+  var week = Week(people)
+  week.play(:drop(:d))
+  work(edit week, [:lower, :lower, :lower, :linger, :linger, :gossip])
+  expect shown(week) == "Tam whispers about Uri and a cat."
+  acting = shot_at(week, week.seat() else panic("on the roof")).acting else panic("nobody is in")
+  expect people.first_where(person => person.look == acting.partner_look)?.name == "Uri"
+  expect acting.panel.thinks == [:partner, :cat] and not acting.is_together
+}
+
+test "a bystander who has heard nothing new doesn't whisper" {
+  var week = week_at_edie()
+  for _ in 0..4 {
+    work(edit week, [:gossip])
+    week.play(:go_home)
+    week.play(:drop(:a))
+    work(edit week, [:lower, :lower])
+  }
+
+  work(edit week, [:gossip])
+  expect shown(week) == "Edie has nothing to whisper."
 }

@@ -17,17 +17,18 @@ type Stance {
 }
 
 table stance_of(pose: Pose) -> Stance {
-  :stand  => Stance { back_hand: (-28.0, -2.0), front_hand: (28.0, -2.0) }
-  :hold   => Stance { back_hand: (20.0, -14.0), front_hand: (46.0, -18.0), nod: 0.1 }
-  :reach  => Stance { back_hand: (-26.0, -6.0), front_hand: (58.0, -42.0), lean: 0.16, energy: 2.0 }
-  :ponder => Stance { back_hand: (14.0, -16.0), front_hand: (18.0, -50.0), nod: -0.12 }
-  :clutch => Stance { back_hand: (-29.0, -72.0), front_hand: (30.0, -72.0), lean: -0.07, energy: 1.6 }
-  :slump  => Stance { back_hand: (-6.0, 10.0), front_hand: (34.0, 2.0), hips: 30.0, lean: 0.22, nod: 0.25, energy: 0.6 }
-  :search => Stance { back_hand: (26.0, -12.0), front_hand: (46.0, -44.0), hips: 22.0, stride: 22.0, lean: 0.75, nod: -0.4, energy: 2.2 }
-  :cheer  => Stance { back_hand: (-46.0, -84.0), front_hand: (47.0, -84.0), stride: 15.0, nod: -0.1, energy: 3.2 }
-  :shrug  => Stance { back_hand: (-50.0, -42.0), front_hand: (50.0, -42.0), nod: -0.16, energy: 1.5 }
-  :wave   => Stance { back_hand: (-28.0, -2.0), front_hand: (52.0, -62.0), energy: 2.8 }
-  :run    => Stance { back_hand: (-42.0, -22.0), front_hand: (46.0, -30.0), hips: 32.0, stride: 27.0, lean: 0.2, energy: 3.6 }
+  :stand   => Stance { back_hand: (-28.0, -2.0), front_hand: (28.0, -2.0) }
+  :hold    => Stance { back_hand: (20.0, -14.0), front_hand: (46.0, -18.0), nod: 0.1 }
+  :reach   => Stance { back_hand: (-26.0, -6.0), front_hand: (58.0, -42.0), lean: 0.16, energy: 2.0 }
+  :ponder  => Stance { back_hand: (14.0, -16.0), front_hand: (18.0, -50.0), nod: -0.12 }
+  :clutch  => Stance { back_hand: (-29.0, -72.0), front_hand: (30.0, -72.0), lean: -0.07, energy: 1.6 }
+  :slump   => Stance { back_hand: (-6.0, 10.0), front_hand: (34.0, 2.0), hips: 30.0, lean: 0.22, nod: 0.25, energy: 0.6 }
+  :search  => Stance { back_hand: (26.0, -12.0), front_hand: (46.0, -44.0), hips: 22.0, stride: 22.0, lean: 0.75, nod: -0.4, energy: 2.2 }
+  :cheer   => Stance { back_hand: (-46.0, -84.0), front_hand: (47.0, -84.0), stride: 15.0, nod: -0.1, energy: 3.2 }
+  :shrug   => Stance { back_hand: (-50.0, -42.0), front_hand: (50.0, -42.0), nod: -0.16, energy: 1.5 }
+  :wave    => Stance { back_hand: (-28.0, -2.0), front_hand: (52.0, -62.0), energy: 2.8 }
+  :run     => Stance { back_hand: (-42.0, -22.0), front_hand: (46.0, -30.0), hips: 32.0, stride: 27.0, lean: 0.2, energy: 3.6 }
+  :whisper => Stance { back_hand: (-26.0, -6.0), front_hand: (27.0, -60.0), lean: 0.12, nod: 0.08, energy: 0.8 }
 }
 
 pub fn draw_figure(pen: Pen, look: Look, panel: Panel, time: F64) {

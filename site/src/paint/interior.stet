@@ -80,7 +80,7 @@ fn draw_acting(pen: Pen, acting: Acting, time: F64) {
   if acting.is_together { return draw_pair(pen, acting, time) }
   pen.at(124.0, floor_line, () => draw_figure(pen, Look(acting.look), panel, time))
   if not panel.thinks.is_empty() {
-    pen.at(250.0, 41.0 + 1.5 * (time * 1.7).sin(), () => draw_thought(pen, acting))
+    pen.at(250.0, 41.0 + 1.5 * (time * 1.7).sin(), () => draw_bubble(pen, acting))
   }
 }
 
@@ -93,11 +93,19 @@ fn draw_pair(pen: Pen, acting: Acting, time: F64) {
   pen.at(140.0, 30.0, () => draw_prop(pen, :star), scale: 0.8 + 0.08 * (time * 4.0).sin())
 }
 
-fn draw_thought(pen: Pen, acting: Acting) {
+fn draw_bubble(pen: Pen, acting: Acting) {
   width = 14.0 + 54.0 * F64(acting.panel.thinks.size)
-  pen.ball(-80.0, 20.0, 3.0, "white")
-  pen.ball(-70.0, 11.0, 5.0, "white")
   pen.box(-61.0, -32.0, width, 64.0, "white", corner: 26.0)
+
+  // A whisper has a tail, where a thought has a trail of dots.
+  if acting.panel.pose == :whisper {
+    pen.patch("M-59 15L-76 41L-46 29.5L-40 15z", "white")
+    pen.line("M-59 15L-76 41L-46 29.5")
+  } else {
+    pen.ball(-80.0, 20.0, 3.0, "white")
+    pen.ball(-70.0, 11.0, 5.0, "white")
+  }
+
   for i, prop in acting.panel.thinks {
     x = -27.0 + 54.0 * F64(i)
     if prop == Prop.partner {
