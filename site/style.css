@@ -78,6 +78,12 @@ aside section { display: grid; gap: 0.6rem }
 
 .choices span { font-size: 1.4rem }
 
+/* Go home has the longest words. On a narrow stage, five buttons have no room for their icons. */
+.controls { grid-template-columns: repeat(4, 1fr) 1.35fr; gap: 0.3rem }
+.controls button { padding-inline: 0.1rem; white-space: normal }
+
+@media (width < 75rem) { .controls svg { display: none } }
+
 /* What lies over the canvas during a descent */
 
 .clock, .dock, .strip {
@@ -282,9 +288,8 @@ button.story {
 
   .dock { display: contents }
   .dock p { grid-area: line; min-height: 4.4em; padding: 0.2rem 0.8rem; font-size: 0.9rem }
-  .controls { grid-area: controls; padding: 0 0.8rem 0.85rem }
+  .controls { grid-area: controls; padding: 0 0.4rem 0.85rem }
   .controls button { font-size: 0.85rem }
-  .controls svg { display: none }
 
   /* If there's room for the notebook, it scrolls by itself, so the stage stays in sight. */
   @media (height >= 44rem) {

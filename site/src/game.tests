@@ -28,6 +28,15 @@ test "a week that the first version saved opens at the same window, among the sa
   expect tab.is_visible("Amal has read it, and this story will end well!")
 }
 
+test "the rest of a week that the first version saved can have gossip" {
+  tab = open_game([])
+  tab.store(:local, "week", old_save)
+  tab.reload()
+  click_all(tab, ["Lower", "Linger", "Linger", "Gossip"])
+  tab.reload()
+  expect tab.texts(role(:status)) == ["Dana says Paz has a secret, and goes to 8E 9:15–9:30."]
+}
+
 test "a saved move that breaks the rules is passed over" {
   tab = open_game([:drop(:a), :work(:lower), :drop(:b), :work(:write(:secret(:cat)))])
   expect tab.is_visible("Monday 9:04")

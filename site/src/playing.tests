@@ -38,6 +38,27 @@ pub const full_notebook: List<Move> = two_secrets
   + lowers(2)
   + [Move.work(:tap), :work(:lower), :work(:tap)]
 
+pub fn lingers(times: Size) -> List<Move> { List.filled(times, Move.work(:linger)) }
+
+// Leaves the seat at 9D at 9:12 on Monday, at the end of the strip of a bystander, Tam.
+pub const at_tam: List<Move> = [Move.drop(:d)] + lowers(3) + lingers(2)
+
+pub const rumor_of_uri: List<Move> = at_tam + [Move.work(:gossip)]
+
+// Leaves the seat at 8E at 9:33 on Wednesday, where Lou will gossip. In two minutes, Mika will read
+// the soap on 10E.
+pub const at_lou: List<Move> = rumor_of_uri
+  + lowers(6)
+  + lingers(7)
+  + [Move.go_home, :drop(:e)]
+  + lowers(4)
+  + lingers(2)
+  + [Move.work(:gossip), :go_home, :drop(:e)]
+  + lowers(2)
+  + lingers(10)
+  + [Move.work(:write(:secret(:friends)))]
+  + lowers(2)
+
 pub fn click_all(tab: BrowserTab, targets: [Str]) {
   for target in targets { tab.click(target) }
 }

@@ -3,7 +3,7 @@ import json
 import test_tabs { BoundingBox, BrowserTab, TestColor, css, role, wait }
 import ./game { Saved }
 import ./paint/layout { close_up, pane, window_left, window_top }
-import ./playing { click_all, full_notebook, lowers, open_game, rest_of_week, two_secrets }
+import ./playing { at_lou, click_all, full_notebook, lowers, open_game, rest_of_week, two_secrets }
 import ./rules/tower { Room }
 import ./rules/week { Move }
 
@@ -25,7 +25,7 @@ fn buttons(tab: BrowserTab) -> List<BoundingBox> { tab.bounding_boxes(css(".cont
 fn expect_all_in_view(tab: BrowserTab, screen: Screen) {
   whole = BoundingBox { x: 0.0, y: 0.0, width: F64(screen.0), height: F64(screen.1) }
   parts = tab.bounding_boxes(css(".clock, #tower, .strip, .dock p, .controls button"))
-  expect parts.size == 8
+  expect parts.size == 9
   for part in parts { expect holds(whole, part) }
 }
 
@@ -47,6 +47,35 @@ test "the clock, the window, the strip, the line and the buttons stay in view on
   }
 
   expect tab.texts(role(:status)) == ["Uri has read it, and this story will end well!"]
+}
+
+test "everything stays in view, and the five buttons keep still, on the way to a rumor" {
+  set_time_limit(120s)
+  screen = each(screens)
+  tab = open_game([])
+  tab.resize(screen.0, screen.1)
+  tab.click("Column D")
+  expect_all_in_view(tab, screen)
+  at_first = buttons(tab)
+  for press in ["Lower", "Lower", "Lower", "Linger", "Linger", "Gossip"] {
+    tab.click(press)
+    expect_all_in_view(tab, screen)
+    expect buttons(tab) == at_first
+  }
+
+  expect tab.texts(role(:status)) == ["Tam says Uri is troubled, and goes to 7D 9:10–9:35."]
+  expect_all_readable(tab)
+
+  // A second line would make a button's name or price taller than this.
+  for i, words in tab.bounding_boxes(css(".controls button > *")) {
+    expect holds(at_first[i / 2], words) and words.height < 26.0
+  }
+}
+
+test "five buttons fit across the narrowest phone" {
+  tab = open_game([:drop(:d)])
+  tab.resize(320, 640)
+  expect_all_in_view(tab, (320, 640))
 }
 
 test "Wednesday's time keeps to one line, and the buttons keep still as someone comes in" {
@@ -118,13 +147,14 @@ const long_line: List<Move> = [Move.drop(:a)]
   + List.filled(3, Move.work(:linger))
   + [Move.work(:tap), :work(:tap)]
 
-// These have a whole strip, an empty room, the widest time, a full notebook and a line of two
-// reports.
+// These have a whole strip, an empty room, the widest time, a full notebook and two lines of
+// two reports.
 const hard_moments: List<List<Move>> = [
   two_secrets,
   wednesday + lowers(1),
   wednesday + List.filled(29, Move.work(:linger)),
   full_notebook,
+  at_lou + [Move.work(:tap), :work(:gossip)],
   long_line,
 ]
 

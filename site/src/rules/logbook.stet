@@ -22,7 +22,14 @@ pub data Rumor { who: Size, plot: Plot, has_secret: Bool, errand: Errand }
 
 // `minute` is when the deed was finished, `sight` is what the window showed then, and `rumor` is
 // what the washer was told.
-pub data Stop { day: Day, minute: Minute, room: Room, deed: Deed, sight: Sight?, rumor: Rumor? = none }
+pub data Stop {
+  day: Day,
+  minute: Minute,
+  room: Room,
+  deed: Deed,
+  sight: Sight?,
+  rumor: Rumor? = none,
+}
 
 // A washer who is tapping, writing or gossiping isn't following the scene.
 pub fn Stop.is_watching(self) -> Bool { @deed is :lower | :linger }

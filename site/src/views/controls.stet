@@ -24,6 +24,7 @@ pub view Controls() {
   <div class="controls" role="group" aria-label="At the window">
     <DeedButton deed={:linger} label="Linger"><Icon name={icons.eye}/></DeedButton>
     <DeedButton deed={:tap} label="Tap"><Icon name={icons.pointer}/></DeedButton>
+    <DeedButton deed={:gossip} label="Gossip"><Icon name={icons.ear}/></DeedButton>
     <DeedButton deed={:lower} label="Lower"><Icon name={icons.arrow_down}/></DeedButton>
     <button
       aria-label="Go home"

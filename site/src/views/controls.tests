@@ -1,5 +1,5 @@
 import test_tabs { css }
-import ../playing { click_all, open_game }
+import ../playing { at_tam, click_all, open_game }
 import ../rules/week { Move }
 
 with test_tabs
@@ -7,7 +7,7 @@ with test_tabs
 test "each button takes the minutes that it says" {
   tab = open_game([])
   tab.click("Column B")
-  expect tab.texts(css(".controls small")) == ["2 min", "1 min", "2 min", "ends the day"]
+  expect tab.texts(css(".controls small")) == ["2 min", "1 min", "1 min", "2 min", "ends the day"]
   expect tab.is_visible("Monday 9:02") and tab.is_visible("58 min left · 22 to reach floor 1")
   tab.click("Linger")
   expect tab.is_visible("Monday 9:04")
@@ -15,6 +15,14 @@ test "each button takes the minutes that it says" {
   expect tab.is_visible("Monday 9:05")
   tab.click("Lower")
   expect tab.is_visible("Monday 9:07") and tab.is_visible("53 min left · 20 to reach floor 1")
+}
+
+test "Gossip takes its minute and is then disabled, and the keys still work" {
+  tab = open_game(at_tam)
+  tab.click("Gossip")
+  expect tab.is_visible("Monday 9:13") and tab.is_disabled("Gossip")
+  tab.press("down")
+  expect tab.is_visible("Monday 9:15")
 }
 
 test "going home early asks first, and can be called off" {

@@ -24,6 +24,10 @@ pub view Help(on.close) {
         " to see someone's diary. People keep the same hours every day, and nobody shows a secret at their own desk."
       </li>
       <li>
+        <b>"Gossip"</b>
+        " with a bystander, whose strip is only office life, once you've watched all three panels. Each will tell you one rumor a day: who has a secret or is troubled, and where they go and when. A rumor gives you nothing to write, so go and see for yourself."
+      </li>
+      <li>
         <b>"Write"</b>
         " news for the person it concerns. Look for the same thing in both strips, or for a face in a thought. Soap lasts {soap_minutes} minutes, so you can leave a note for someone who's about to come in."
       </li>

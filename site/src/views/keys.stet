@@ -11,6 +11,7 @@ pub const seat_commands: List<Command<Move>> = [
   Command { id: Move.work(:lower), label: "Lower the seat", keys: "down" },
   Command { id: Move.work(:linger), label: "Linger", keys: "l" },
   Command { id: Move.work(:tap), label: "Tap", keys: "t" },
+  Command { id: Move.work(:gossip), label: "Gossip", keys: "g" },
   Command { id: Move.go_home, label: "Go home", keys: "h" },
 ]
 

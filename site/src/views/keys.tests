@@ -1,7 +1,7 @@
 import json
 import test_tabs { BrowserTab, becomes_true, css, role }
 import ../game { Saved }
-import ../playing { full_notebook, lowers, open_game, two_secrets }
+import ../playing { at_tam, full_notebook, lowers, open_game, two_secrets }
 import ../rules/week { Move }
 
 with test_tabs
@@ -39,6 +39,12 @@ test "the help says how to scroll the notebook, and how to leave it" {
   tab = open_game([])
   tab.click("How to play")
   expect tab.has_text(role(:dialog), "↓ and ↑ scroll it until you press Escape or make a move.")
+}
+
+test "the help explains gossip" {
+  tab = open_game([])
+  tab.click("How to play")
+  expect tab.has_text(role(:dialog), "Each will tell you one rumor a day")
 }
 
 fn is_at(tab: BrowserTab, time: Str, window: Str) -> Bool {
@@ -152,6 +158,15 @@ test "each move's key works in the notebook, and gives the down arrow back to th
     for pressed in ["down", key, "down"] { tab.press(pressed) }
     moves += [move] + lowers(1)
     expect saved_moves(tab) == moves
+  }
+}
+
+test "G leaves the notebook, unless there's no gossip to be had" {
+  tab = open_game(at_tam)
+  for _ in 0..2 {
+    enter_notebook(tab, :by_click(".news h3"))
+    for key in ["down", "g", "down"] { tab.press(key) }
+    expect saved_moves(tab) == at_tam + [Move.work(:gossip), :work(:lower)]
   }
 }
 
