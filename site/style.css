@@ -170,6 +170,7 @@ aside h3 { color: var(--faint); font-size: 0.8rem; font-weight: 700; letter-spac
   > li { display: flex; align-items: center; gap: 0.7rem; line-height: 1.3 }
   .vignette { flex: none; width: 7rem }
   p { font-size: 0.85rem }
+  .hearsay { color: #5b3a9b; font-style: italic }
   mark { padding: 0 0.35rem; border-radius: 1rem; background: var(--gold); font-size: 0.75rem }
   q { flex: 1; color: #1f628f; font-weight: 700 }
   button.inked { flex: none; width: 4rem; font-size: 0.9rem }

@@ -106,8 +106,8 @@ test "the notebook has only news whose strip was shown whole, and people who wer
       expect Set.of(carried.map(item => item.news)).size == carried.size
       expect carried.all(item => beats_shown(week, item.sight) == 3)
       for lead in leads(week) {
-        has_read = week.occupants[lead.sight.who].reading is not none
-        stops = week.log.stops.filter(stop => stop.sight?.who == lead.sight.who)
+        has_read = week.occupants[lead.who].reading is not none
+        stops = week.log.stops.filter(stop => stop.sight?.who == lead.who)
         for place in lead.whereabouts {
           if place.presence is :seen_at(minute) {
             expect stops.any(stop => stop.room == place.room and stop.minute == minute)
@@ -132,8 +132,9 @@ test "each picture in the notebook was seen at a window, unless it's of someone 
       }
 
       for lead in leads(week) {
-        if beats_shown(week, lead.sight) == 0 { unwatched += 1 }
-        expect lead.sight.scene is :realization(_) or seen.has(shot_of_lead(week, lead).acting)
+        if lead.picture is :seen(_, sight) and beats_shown(week, sight) == 0 { unwatched += 1 }
+        is_reading = lead.picture is :seen(_, sight) and sight.scene is :realization(_)
+        expect is_reading or seen.has(shot_of_lead(week, lead).acting)
       }
     })
   }

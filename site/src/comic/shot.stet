@@ -43,11 +43,18 @@ pub fn shot_at(week: Week, stop: Stop) -> Shot {
   staged(week, stop.room, sight, reaction)
 }
 
-// Someone who came in while the washer was tapping or writing has shown no panel, only a reaction.
 pub fn shot_of_lead(week: Week, lead: Lead) -> Shot {
-  beats = beats_shown(week, lead.sight)
-  if beats > 0 { return shot_of(week, lead.room, lead.sight, beats) }
-  meeting = week.log.stops.last_where(stop => stop.sight == lead.sight)
+  match lead.picture {
+    :seen(room, sight) => shot_of_sighting(week, room, sight)
+    :heard(stop) => shot_at(week, stop)
+  }
+}
+
+// Someone who came in while the washer was tapping or writing has shown no panel, only a reaction.
+fn shot_of_sighting(week: Week, room: Room, sight: Sight) -> Shot {
+  beats = beats_shown(week, sight)
+  if beats > 0 { return shot_of(week, room, sight, beats) }
+  meeting = week.log.stops.last_where(stop => stop.sight == sight)
   shot_at(week, meeting else panic("only a reader can be a lead without being seen"))
 }
 

@@ -34,13 +34,21 @@ pub fn carried_news(week: Week) -> List<Witnessed> {
   carried
 }
 
-// A diary gives an errand's hours and a desk. Without it, the washer knows only of sightings.
-pub type Presence = during(Errand) | otherwise | seen_at(Minute)
+// A diary gives an errand's hours and a desk. Without it, the washer knows only of sightings, and
+// of an errand that a bystander has told of.
+pub type Presence =
+  | during(Errand)
+  | otherwise
+  | seen_at(Minute)
+  | rumored(errand: Errand, teller: Text)
 
 pub data Whereabouts { room: Room, presence: Presence }
 
-// Someone who's worth finding again. `room` and `sight` are the latest that the washer had of them.
-pub data Lead { person: Person, room: Room, sight: Sight, whereabouts: List<Whereabouts> }
+// The latest sight that the washer had of someone, or else the stop where they were gossiped about.
+pub type Picture = seen(room: Room, sight: Sight) | heard(Stop)
+
+// Someone who's worth finding.
+pub data Lead { key who: Size, person: Person, picture: Picture, whereabouts: List<Whereabouts> }
 
 // Lists the leads by name, since the cast's own order would give away who belongs with whom.
 pub fn leads(week: Week) -> List<Lead> {
@@ -61,11 +69,17 @@ fn lead_on(week: Week, who: Size) -> Lead? {
   has_strip = stops
     .filter_map(stop => stop.sight)
     .any(sight => week.log.panels_read(sight) == panels_per_scene)
-  if not has_diary and not has_strip { return none }
+  gossip = week.log.stops.first_where(stop => stop.rumor?.who == who)
+  if not has_diary and not has_strip and gossip is none { return none }
 
-  (room, sight) = try last_seen(who, occupant, stops)
-  whereabouts = if has_diary { from_diary(occupant.plan()) } else { from_sightings(stops) }
-  Lead { person: occupant.person, room, sight, whereabouts }
+  picture = last_seen(who, occupant, stops) else Picture.heard(try gossip)
+  whereabouts = if has_diary {
+    from_diary(occupant.plan())
+  } else {
+    from_gossip(week, gossip) + from_sightings(stops)
+  }
+
+  Lead { who, person: occupant.person, picture, whereabouts }
 }
 
 fn still_matters(week: Week, part: Part) -> Bool {
@@ -77,16 +91,27 @@ fn still_matters(week: Week, part: Part) -> Bool {
 }
 
 // Someone can read a note without ever having been seen.
-fn last_seen(who: Size, occupant: Occupant, stops: [Stop]) -> (Room, Sight)? {
-  if stops.last() is some(stop) { return (stop.room, try stop.sight) }
+fn last_seen(who: Size, occupant: Occupant, stops: [Stop]) -> Picture? {
+  if stops.last() is some(stop) { return :seen(stop.room, try stop.sight) }
   note = (try occupant.reading).note
-  (note.room, Sight { who, scene: :realization(note.news) })
+  :seen(note.room, Sight { who, scene: :realization(note.news) })
 }
 
 fn from_diary(plan: Plan) -> List<Whereabouts> {
   desk = Whereabouts { room: plan.desk, presence: :otherwise }
   errand = plan.errand else return [desk]
   [Whereabouts { room: errand.room, presence: :during(errand) }, desk]
+}
+
+fn from_gossip(week: Week, gossip: Stop?) -> List<Whereabouts> {
+  errand = gossip?.rumor?.errand else return []
+  teller = gossip?.sight?.who else panic("an empty room doesn't gossip")
+  [
+    Whereabouts {
+      room: errand.room,
+      presence: :rumored(errand, week.occupants[teller].person.name),
+    },
+  ]
 }
 
 fn from_sightings(stops: [Stop]) -> List<Whereabouts> {
@@ -100,6 +125,11 @@ pub fn is_ahead(week: Week, place: Whereabouts) -> Bool {
   seat = week.seat() else return false
   floors = seat.room.floor - place.room.floor
   if place.room.column != seat.room.column or floors <= 0 { return false }
-  until = if place.presence is :during(errand) { errand.until } else { shift_minutes }
+  until = if place.presence is :during(errand) | :rumored(errand, _) {
+    errand.until
+  } else {
+    shift_minutes
+  }
+
   seat.minute + floors * Deed.lower.minutes() < until
 }

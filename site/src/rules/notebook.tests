@@ -1,4 +1,4 @@
-import ./samples { room, sample_week, week_with_news, work }
+import ./samples { room, sample_week, week_at_edie, week_with_news, work }
 
 fn names(week: Week) -> List<Text> { leads(week).map(lead => lead.person.name) }
 
@@ -48,4 +48,19 @@ test "a place is ahead if it's below the seat, and can be reached before the err
     room: each(room(12, :a), room(3, :b)),
     presence: :otherwise,
   })
+}
+
+test "a rumor makes a lead of someone who was only glanced at, and keeps that glance" {
+  var week = week_at_edie()
+  work(edit week, [:gossip])
+  feeding = Errand { room: room(12, :a), from: 0, until: 20 }
+  expect names(week) == ["Ada"] and leads(week)[0].picture is :seen(_, _)
+  expect leads(week)[0].whereabouts.map(place => place.presence)
+    == [:rumored(feeding, "Edie"), :seen_at(2)]
+}
+
+test "a rumored errand is ahead only if it can be reached before it ends" {
+  errand = Errand { room: room(10, :a), from: 0, until: each(10, 11) }
+  place = Whereabouts { room: errand.room, presence: :rumored(errand, "Edie") }
+  expect is_ahead(week_with_news(), place) == (errand.until == 11)
 }

@@ -75,11 +75,11 @@ view LeadList() {
     <h3>"People to watch"</h3>
     if @listed.is_empty() {
       <p class="hint">
-        "Anyone worth finding again is noted here once you've read their strip, or tapped for their diary."
+        "Anyone worth finding is noted here once you've read their strip, tapped for their diary or heard a rumor of them."
       </p>
     }
     <ul class="entries">
-      for lead in @listed key lead.sight.who { <LeadEntry lead={lead}/> }
+      for lead in @listed { <LeadEntry lead={lead}/> }
     </ul>
   </section>
 }
@@ -95,6 +95,7 @@ view LeadEntry(lead: Lead) {
           " {when_there(place.presence)}"
           if is_ahead(game.week, place) { " " <mark>"below"</mark> }
         </p>
+        if place.presence is :rumored(_, teller) { <p class="hearsay">"heard from {teller}"</p> }
       }
     </div>
   </li>

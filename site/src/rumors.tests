@@ -1,0 +1,135 @@
+// Weeks of gossip in the first tower, as the page shows them.
+import test_tabs { BrowserTab, css, role }
+import ./playing { at_lou, lingers, lowers, open_game, rumor_of_uri }
+import ./rules/week { Move }
+
+with test_tabs
+
+fn press_all(tab: BrowserTab, keys: Str) {
+  for key in keys.words() { tab.press(key) }
+}
+
+fn time_and_line(tab: BrowserTab) -> Text { tab.texts(css(".clock h2, .dock p")).join(": ") }
+
+// Gives what the notebook says under someone's name.
+fn entry(tab: BrowserTab, name: Str) -> List<Text> {
+  position = tab.texts(css(".leads strong")).find(name) else return []
+  tab.texts(css(".leads li:nth-child({position + 1}) p"))
+}
+
+test "Tam tells of Uri after three panels, just once, and a reload keeps the rumor" {
+  tab = open_game([])
+  press_all(tab, "d down down down g")
+  expect tab.is_visible("Tam in 9D") and tab.is_visible("Monday 9:08") and tab.is_disabled("Gossip")
+  press_all(tab, "l l g")
+  for _ in 0..2 {
+    tab.press("g")
+    expect time_and_line(tab) == "Monday 9:13: Tam says Uri is troubled, and goes to 7D 9:10–9:35."
+    expect tab.name_of(css("#tower")) == "Window 9D. Tam whispers about Uri and a cat."
+    expect tab.name_of(css(".leads canvas")) == "Tam whispers about Uri and a cat."
+    expect entry(tab, "Uri") == ["7D 9:10–9:35 below", "heard from Tam"]
+    tab.reload()
+  }
+}
+
+test "Teo's strip isn't Tam's, a rumor turns no panel of Uri's, and a tap replaces it" {
+  tab = open_game(rumor_of_uri + lowers(1))
+  expect tab.is_visible("Teo in 8D") and tab.is_disabled("Gossip")
+  press_all(tab, "l l g")
+  expect time_and_line(tab) == "Monday 9:20: Teo says Mika is troubled, and goes to 8C 9:15–9:35."
+  expect entry(tab, "Mika") == ["8C 9:15–9:35", "heard from Teo"]
+
+  tab.press("down")
+  expect tab.is_visible("Uri in 7D") and tab.count(css(".strip canvas")) == 1
+  expect entry(tab, "Uri") == ["7D 9:10–9:35", "heard from Tam", "7D seen 9:22"]
+  expect tab.name_of(css(".leads li:last-child canvas")) == "Uri rattles a food bowl."
+  tab.press("t")
+  expect tab.is_visible("Monday 9:23") and entry(tab, "Uri") == ["7D 9:10–9:35", "1A desk"]
+}
+
+test "a secret that's been heard of still takes three panels to witness" {
+  tab = open_game([])
+  press_all(tab, "a l l g 1")
+  expect time_and_line(tab) == "Monday 9:07: Ari says Amal has a secret, and goes to 12B 9:00–9:20."
+  expect tab.count(css(".news li")) == 0
+  tab.press("h")
+  tab.click("End the day")
+  press_all(tab, "b l")
+  expect tab.count(css(".news li")) == 0 and tab.texts(css(".leads strong")) == ["Amal"]
+  tab.press("l")
+  expect tab.is_visible("Tuesday 9:06") and tab.count(css(".leads li")) == 0
+  expect tab.texts(css(".news q")) == ["Amal wants a game of chess"]
+}
+
+// Zia's and Emeka's secrets are witnessed, Casey is tapped, and it's 9:58 on Wednesday at 12A.
+const late_at_ari: List<Move> = [Move.drop(:d)]
+  + lingers(2)
+  + lowers(1)
+  + lingers(2)
+  + [Move.go_home, :drop(:e), :work(:tap), :go_home, :drop(:a)]
+  + lingers(28)
+
+test "gossip can end at ten, and next day skips those who are known, with no need to linger" {
+  tab = open_game(late_at_ari)
+  press_all(tab, "t g")
+  expect time_and_line(tab)
+    == "Wednesday 10:00: Ari says Amal has a secret, and goes to 12B 9:00–9:20."
+  press_all(tab, "h a g")
+  expect time_and_line(tab)
+    == "Thursday 9:03: Ari says Robin has a secret, and goes to 11E 9:05–9:25."
+}
+
+test "gossip can't begin at ten" {
+  tab = open_game(late_at_ari)
+  press_all(tab, "l g")
+  expect time_and_line(tab) == "Wednesday 10:00: There's no time today to gossip with Ari."
+  expect tab.is_disabled("Gossip")
+}
+
+test "a rumor leaves the notebook in the minute that its person changes their plans" {
+  tab = open_game(at_lou)
+  tab.press("g")
+  expect time_and_line(tab)
+    == "Wednesday 9:34: Lou says Mika is troubled, and goes to 8C 9:15–9:35."
+  expect entry(tab, "Mika") == ["8C 9:15–9:35", "heard from Lou", "10E seen 9:14"]
+  expect entry(tab, "Ren") == ["7E 9:15–9:35", "heard from Lou"]
+  tab.press("t")
+  expect tab.is_visible("Wednesday 9:35") and tab.has_text(role(:status), "Mika has read the soap")
+  expect entry(tab, "Mika") == ["4C 9:25–9:45", "10E desk"]
+}
+
+test "someone who reads the soap in the minute of the gossip is skipped" {
+  tab = open_game(at_lou)
+  press_all(tab, "t g")
+  expect time_and_line(tab)
+    == "Wednesday 9:35: Lou says Robin has a secret, and goes to 11E 9:05–9:25."
+      + " Above you, Mika has read the soap on 10E!"
+}
+
+// Column D has bystanders on floors 9, 8, 6, 5, 4, 2 and 1.
+const floors_between_bystanders = [3, 1, 2, 1, 1, 2, 1]
+
+fn gossip_down_column_d(tab: BrowserTab, bystanders: Size, keys: Str) -> List<Text> {
+  var subjects = List<Text>()
+  tab.press("d")
+  for floors in floors_between_bystanders[..bystanders] {
+    press_all(tab, "down ".repeat(floors) + keys)
+    subjects.push(tab.texts(role(:status))[0].words().list()[2])
+  }
+
+  subjects
+}
+
+test "two days down column D tell of all twelve people, and then there's nothing new" {
+  set_time_limit(120s)
+  tab = open_game([])
+  expect gossip_down_column_d(tab, 7, "l l g")
+    == ["Uri", "Mika", "Chidi", "Sasha", "Sol", "Billie", "Ren"]
+  expect tab.is_visible("Monday 9:59")
+  tab.press("h")
+  expect gossip_down_column_d(tab, 5, "g") == ["Emeka", "Casey", "Robin", "Zia", "Amal"]
+  press_all(tab, "down down g")
+  expect time_and_line(tab) == "Tuesday 9:28: Nico has heard nothing new."
+  expect tab.is_visible("Nico in 2D") and tab.is_disabled("Gossip")
+  expect tab.count(css(".leads li")) == 12
+}
