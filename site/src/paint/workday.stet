@@ -83,6 +83,6 @@ fn draw_pins(pen: Pen, lead: Lead) {
   for place in lead.whereabouts {
     x = window_left(place.room.column) + pane.width / 2.0
     y = window_top(place.room.floor) + pane.height
-    pen.at(x, y, () => draw_pin(pen, lead.person.look, when_there(place.presence)))
+    pen.at(x, y, () => draw_pin(pen, lead.person, when_there(place.presence)))
   }
 }

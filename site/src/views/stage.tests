@@ -1,8 +1,10 @@
 import json
 import test_tabs { BrowserTab, TestColor, css, wait }
 import ../game { Saved }
-import ../playing { click_all, lowers, open_game, rest_of_week, two_secrets }
+import ../paint/layout { pane, window_left, window_top }
+import ../playing { click_all, full_notebook, lowers, open_game, rest_of_week, two_secrets }
 import ../rules/casting { cast }
+import ../rules/tower { Column, Floor }
 import ../rules/week { Move, Week }
 
 with test_tabs
@@ -87,10 +89,20 @@ test "the glass has a line for each note that could be read there, and no other"
 
 // Samples a point of the drawing while the whole tower is in view.
 fn color_on_tower(tab: BrowserTab, x: F64, y: F64) -> TestColor {
+  colors_on_tower(tab, [(x, y)])[0]
+}
+
+fn colors_on_tower(tab: BrowserTab, points: [(F64, F64)]) -> List<TestColor> {
   wait(3s)
   canvas = tab.bounding_box(css("#tower"))
   scale = canvas.height / 3800.0
-  tab.color_at(css("#tower"), canvas.width / 2.0 + (x - 1050.0) * scale, (y + 340.0) * scale)
+  points.map(
+    ((x, y)) => tab.color_at(
+      css("#tower"),
+      canvas.width / 2.0 + (x - 1050.0) * scale,
+      (y + 340.0) * scale,
+    )
+  )
 }
 
 const gold = TestColor { r: 0xff, g: 0xc8, b: 0x3d, a: 255 }
@@ -101,7 +113,23 @@ test "the next morning, a diary is pinned to the desk that it names" {
   tab = open_game(two_secrets + lowers(4))
   if is_tapped { tab.click("Tap") }
   click_all(tab, ["Go home", "End the day"])
-  expect (color_on_tower(tab, 228.0, 2990.0) == gold) == is_tapped
+  expect (color_on_tower(tab, 228.0, 2960.0) == gold) == is_tapped
+}
+
+// A test can't read a canvas's text, so this measures the name on a pin, in the drawing's units.
+fn name_width(tab: BrowserTab, floor: Floor, column: Column) -> Int {
+  y = window_top(floor) + pane.height - 55.0
+  colors = colors_on_tower(tab, List.filled_by(64, i => (window_left(column) + 5.0 * F64(i), y)))
+  inked = colors.map(color => (color.g - colors[0].g).abs() > 60)
+  first = inked.find(true) else return 0
+  5 * ((inked.find_last_where(is_inked => is_inked) else first) - first)
+}
+
+test "a pin has its person's name" {
+  set_time_limit(120s)
+  tab = open_game(full_notebook + [Move.go_home])
+  (casey, mika) = (name_width(tab, 12, :e), name_width(tab, 10, :e))
+  expect casey >= mika + 20 and mika >= 120
 }
 
 test "on Friday, news that arrived starts a gold thread, and news that didn't a pink one" {
