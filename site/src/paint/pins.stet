@@ -1,13 +1,27 @@
 // The washer's notes, stuck on the windows where someone can be found.
+import ../rules/notebook { Lead, Presence, Whereabouts }
 import ../rules/people { Person }
+import ../words/narration { when_there }
 import ./faces { Look, draw_portrait }
-import ./pen { Pen, gold, paper }
+import ./pen { Pen, gold, ink, paper }
+
+const purple = "#5b3a9b"
+const lilac = "#dccbf7"
+const speech_bubble = "M-70-216h140q30 0 30 30v100h-200v-46l-56 14l56-52v-16q0-30 30-30z"
+
+// A window has room for one pin, and a rumor's hours say more than a sighting in the same room.
+pub fn pinned_places(lead: Lead) -> List<Whereabouts> {
+  rumor = lead.whereabouts.first_where(place => place.presence is :rumored(_, _))
+  lead.whereabouts.filter(place => place == rumor or place.room != rumor?.room)
+}
 
 // Draws around the middle of the window's lower edge.
-pub fn draw_pin(pen: Pen, person: Person, when: Str) {
-  pen.ball(0.0, -142.0, 76.0, gold)
+pub fn draw_pin(pen: Pen, person: Person, presence: Presence) {
+  is_rumor = presence is :rumored(_, _)
+  (card, lettering) = if is_rumor { (purple, paper) } else { (paper, ink) }
+  if is_rumor { pen.shape(speech_bubble, lilac) } else { pen.ball(0.0, -142.0, 76.0, gold) }
   pen.at(0.0, -154.0, () => draw_portrait(pen, Look(person.look)), scale: 1.3)
-  pen.box(-178.0, -92.0, 356.0, 120.0, paper, corner: 20.0)
-  pen.label(person.name, 0.0, -58.0, 62.0)
-  pen.label(when, 0.0, 0.0, 50.0)
+  pen.box(-178.0, -92.0, 356.0, 120.0, card, corner: 20.0)
+  pen.label(person.name, 0.0, -58.0, 62.0, color: lettering)
+  pen.label(when_there(presence), 0.0, 0.0, 50.0, color: lettering)
 }

@@ -6,13 +6,12 @@ import ../rules/notebook { Lead }
 import ../rules/tower { Room, top_floor }
 import ../rules/week { Week, sight_in }
 import ../words/messages { message }
-import ../words/narration { when_there }
 import ./facade
 import ./interior { draw_shot }
 import ./layout { is_in_view, pane, window_left, window_top }
 import ./motion { Motion }
 import ./pen { Area, Pen, gold }
-import ./pins { draw_pin }
+import ./pins { draw_pin, pinned_places }
 import ./soap
 import ./washer { draw_washer }
 
@@ -80,9 +79,9 @@ fn draw_notes(pen: Pen, room: Room, week: Week, motion: Motion) {
 }
 
 fn draw_pins(pen: Pen, lead: Lead) {
-  for place in lead.whereabouts {
+  for place in pinned_places(lead) {
     x = window_left(place.room.column) + pane.width / 2.0
     y = window_top(place.room.floor) + pane.height
-    pen.at(x, y, () => draw_pin(pen, lead.person, when_there(place.presence)))
+    pen.at(x, y, () => draw_pin(pen, lead.person, place.presence))
   }
 }

@@ -2,7 +2,9 @@ import json
 import test_tabs { BrowserTab, TestColor, css, wait }
 import ../game { Saved }
 import ../paint/layout { pane, window_left, window_top }
-import ../playing { click_all, full_notebook, lowers, open_game, rest_of_week, two_secrets }
+import ../playing {
+  click_all, full_notebook, lingers, lowers, open_game, rest_of_week, rumor_of_uri, two_secrets,
+}
 import ../rules/casting { cast }
 import ../rules/tower { Column, Floor }
 import ../rules/week { Move, Week }
@@ -130,6 +132,32 @@ test "a pin has its person's name" {
   tab = open_game(full_notebook + [Move.go_home])
   (casey, mika) = (name_width(tab, 12, :e), name_width(tab, 10, :e))
   expect casey >= mika + 20 and mika >= 120
+}
+
+const lilac = TestColor { r: 0xdc, g: 0xcb, b: 0xf7, a: 255 }
+
+// Samples what's behind the face on a window's pin.
+fn pin_color(tab: BrowserTab, floor: Floor, column: Column) -> TestColor {
+  color_on_tower(tab, window_left(column) + 98.0, window_top(floor) + 60.0)
+}
+
+test "a rumor has a pin of its own kind on its errand's room, until a diary replaces it" {
+  set_time_limit(120s)
+  at_teo = rumor_of_uri + lowers(1) + lingers(2)
+  tab = open_game(at_teo + [Move.work(:gossip), :work(:lower), :work(:tap), :go_home])
+  expect pin_color(tab, 8, :c) == lilac and not [gold, lilac].has(pin_color(tab, 10, :e))
+  expect pin_color(tab, 7, :d) == gold and pin_color(tab, 1, :a) == gold
+
+  // These are Mika, and Uri twice.
+  expect name_width(tab, 8, :c) >= 120
+  expect 60 < name_width(tab, 7, :d) < 110 and 60 < name_width(tab, 1, :a) < 110
+}
+
+test "a sighting doesn't cover a rumor's pin, but has its own in another room" {
+  // Uri is seen on the errand in 7D, and next day at the desk in 1A.
+  tuesday = [Move.go_home, :drop(:a)] + lowers(11) + lingers(6)
+  tab = open_game(rumor_of_uri + lowers(2) + tuesday + [Move.go_home])
+  expect pin_color(tab, 7, :d) == lilac and pin_color(tab, 1, :a) == gold
 }
 
 test "on Friday, news that arrived starts a gold thread, and news that didn't a pink one" {
