@@ -39,6 +39,11 @@ test "a note that's read after Friday's shift is reported" {
   expect tab.is_visible("On Friday, your news reached Uri.")
 }
 
+test "a day's three readers are listed with a comma" {
+  expect open_game(perfect_moves(566))
+    .is_visible("On Friday, your news reached Casey, Sasha and Ren.")
+}
+
 test "a story's page has all its panels, and marks those that were missed" {
   tab = open_game(one_good_deed)
   tab.click(css(".story", showing: "Both Sides"))

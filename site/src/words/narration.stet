@@ -47,7 +47,12 @@ pub fn narrate(week: Week, seat: Stop) -> Text {
 pub fn recap(week: Week, day: Day) -> Text {
   readers = week.occupants.filter(occupant => occupant.reading?.note.day == day)
   if readers.is_empty() { return "Nobody changed their plans on {day.title}." }
-  "On {day.title}, your news reached {readers.map(reader => reader.person.name).join(" and ")}."
+  "On {day.title}, your news reached {in_a_list(readers.map(reader => reader.person.name))}."
+}
+
+fn in_a_list(names: [Text]) -> Text {
+  if names.size <= 2 { return names.join(" and ") }
+  "{names[..names.size - 1].join(", ")} and {names[names.size - 1]}"
 }
 
 pub fn tally(week: Week) -> Text {

@@ -118,3 +118,10 @@ test "a rumor gives a name, a secret or a trouble, and an errand" {
 
   expect line_after(edit week, [:gossip]) == "Edie has heard nothing new."
 }
+
+test in_a_list {
+  ["Casey"]                       => "Casey"
+  ["Casey", "Mika"]               => "Casey and Mika"
+  ["Casey", "Mika", "Sol"]        => "Casey, Mika and Sol"
+  ["Casey", "Mika", "Uri", "Sol"] => "Casey, Mika, Uri and Sol"
+}
