@@ -11,6 +11,9 @@ fn press_all(tab: BrowserTab, keys: Str) {
 
 fn time_and_line(tab: BrowserTab) -> Text { tab.texts(css(".clock h2, .dock p")).join(": ") }
 
+// A rumor's line begins as in "Tam says Uri".
+fn subject(tab: BrowserTab) -> Text { tab.texts(role(:status))[0].words().list()[2] }
+
 // Gives what the notebook says under someone's name.
 fn entry(tab: BrowserTab, name: Str) -> List<Text> {
   position = tab.texts(css(".leads strong")).find(name) else return []
@@ -59,6 +62,23 @@ test "a secret that's been heard of still takes three panels to witness" {
   tab.press("l")
   expect tab.is_visible("Tuesday 9:06") and tab.count(css(".leads li")) == 0
   expect tab.texts(css(".news q")) == ["Amal wants a game of chess"]
+}
+
+test "five days with Lee leave five stories only heard of, and one missed" {
+  set_time_limit(120s)
+  tab = open_game([])
+  for day, name in ["Uri", "Mika", "Chidi", "Casey", "Ren"] {
+    press_all(tab, "c down down down down down")
+    press_all(tab, if day == 0 { "l l g" } else { "g" })
+    expect tab.is_visible("Lee in 7C") and subject(tab) == name
+    tab.press("h")
+    tab.click("End the day")
+  }
+
+  expect tab.texts(css(".story strong")).last() == "Something in the Coffee"
+  verdicts = tab.texts(css(".story small"))
+  expect verdicts[..5].all(verdict => verdict == "Only heard of")
+    and verdicts[5..] == ["Missed entirely"]
 }
 
 // Zia's and Emeka's secrets are witnessed, Casey is tapped, and it's 9:58 on Wednesday at 12A.
@@ -114,7 +134,7 @@ fn gossip_down_column_d(tab: BrowserTab, bystanders: Size, keys: Str) -> List<Te
   tab.press("d")
   for floors in floors_between_bystanders[..bystanders] {
     press_all(tab, "down ".repeat(floors) + keys)
-    subjects.push(tab.texts(role(:status))[0].words().list()[2])
+    subjects.push(subject(tab))
   }
 
   subjects

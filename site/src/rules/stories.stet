@@ -5,7 +5,7 @@ import ./people { Errand, Plan }
 import ./tower { Room }
 import ./week { Week }
 
-pub type Outcome = mended | half_mended | undelivered | glimpsed | missed
+pub type Outcome = mended | half_mended | undelivered | glimpsed | heard_of | missed
 
 pub data Chapter { errand: Errand, sight: Sight }
 
@@ -43,6 +43,8 @@ fn outcome_of(week: Week, plot: Plot) -> Outcome {
   seen = week.log.stops.filter_map(stop => stop.sight)
   if seen.any(sight => week.occupants[sight.who].person.part.plot() == plot) {
     :glimpsed
+  } else if week.log.stops.any(stop => stop.rumor?.plot == plot) {
+    :heard_of
   } else {
     :missed
   }

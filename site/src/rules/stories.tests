@@ -1,4 +1,4 @@
-import ./samples { room, sample_week, week_with_news, work }
+import ./samples { room, sample_week, week_at_edie, week_with_news, work }
 
 fn outcomes(week: Week) -> List<Outcome> { stories_of(week).map(story => story.outcome) }
 
@@ -18,6 +18,16 @@ test "a story's outcome follows how far its news got" {
     Thread { from: room(12, :b), to: room(11, :b), is_delivered: true },
     Thread { from: room(10, :b), to: room(12, :b), is_delivered: false },
   ]
+}
+
+test "a rumor changes the outcome only of a story that would have been missed" {
+  var week = week_at_edie()
+  work(edit week, [:gossip])
+  expect outcomes(week) == [:glimpsed, :missed]
+  week.play(:go_home)
+  week.play(:drop(:a))
+  work(edit week, [:lower, :lower, :gossip])
+  expect outcomes(week) == [:glimpsed, :heard_of]
 }
 
 test "only a mended story has a reunion, and an answer that never came up has no room" {

@@ -20,6 +20,7 @@ pub table verdict(outcome: Outcome) -> Str {
   :half_mended => "One message short"
   :undelivered => "You knew, but never told"
   :glimpsed    => "Only glimpsed"
+  :heard_of    => "Only heard of"
   :missed      => "Missed entirely"
 }
 
