@@ -3,23 +3,28 @@ import codec
 import random
 import sha256
 import ./comic/shot { Acting, beats_shown, shot_at, shot_of, shot_of_lead }
+import ./paint/pins { pinned_places }
 import ./rules/casting { TowerNumber, cast }
 import ./rules/logbook { Deed }
 import ./rules/notebook { carried_news, leads }
 import ./rules/stories { stories_of }
 import ./rules/tower { Column }
 import ./rules/week { Move, Week }
-import ./words/narration { narrate, recap, when_there }
+import ./words/narration { hours, narrate, recap, when_there }
 
 // Moves that were wholly random would hardly ever deliver anything. So this washer tends to stay
 // for a secret, and to write where its reader will be at some time of the day.
-fn next_move(week: Week, edit rng: random.Rng) -> Move {
+fn next_move(week: Week, edit rng: random.Rng, gossips: Bool) -> Move {
   seat = week.seat() else return :drop(Column.all[rng.below(5)])
   if seat.deed is :write(_) and seat.sight is none and rng.below(3) == 0 { return :go_home }
 
   var deeds: List<Deed> = [:lower, :lower, :linger, :tap]
   if seat.sight?.scene is some(:reveal(news)) and not week.log.has_witnessed(news) {
     deeds += List.filled(20, Deed.linger)
+  }
+
+  if gossips and seat.sight is some(sight) and sight.scene is :idle(_) {
+    deeds += List.filled(4, if week.log.panels_read(sight) < 3 { Deed.linger } else { :gossip })
   }
 
   for item in carried_news(week) {
@@ -38,17 +43,18 @@ fn next_move(week: Week, edit rng: random.Rng) -> Move {
   :work(deed)
 }
 
-fn play_week(number: TowerNumber, after_move: fn(Week, Week)) {
+fn play_week(number: TowerNumber, after_move: fn(Week, Week), gossips: Bool = false) {
   var rng = random.new(number), week = Week(cast(number).people)
   while not week.is_over {
     before = copy week
-    week.play(next_move(week, edit rng))
+    week.play(next_move(week, edit rng, gossips))
     after_move(before, week)
   }
 }
 
 test "the player is told of each reading by the move in which it happens, and of no other" {
   set_time_limit(120s)
+  gossips = each(false, true)
   var at_the_window = 0, above = 0, after_hours = 0
   for number in 1..=300 {
     play_week(number, (before, week) => {
@@ -71,7 +77,7 @@ test "the player is told of each reading by the move in which it happens, and of
           expect line.starts_with("{name} has read it")
         }
       }
-    })
+    }, gossips: gossips)
   }
 
   expect at_the_window >= 10 and above >= 10 and after_hours >= 10
@@ -122,6 +128,7 @@ test "the notebook has only news whose strip was shown whole, and people who wer
 
 test "each picture in the notebook was seen at a window, unless it's of someone reading your news" {
   set_time_limit(120s)
+  gossips = each(false, true)
   var unwatched = 0
   for number in 701..=800 {
     var seen = List<Acting?>()
@@ -136,7 +143,7 @@ test "each picture in the notebook was seen at a window, unless it's of someone 
         is_reading = lead.picture is :seen(_, sight) and sight.scene is :realization(_)
         expect is_reading or seen.has(shot_of_lead(week, lead).acting)
       }
-    })
+    }, gossips: gossips)
   }
 
   expect unwatched >= 10
@@ -160,6 +167,73 @@ test "nobody is shown relieved or reunited before their news has come, or worrie
       }
     })
   }
+}
+
+test "the line tells the truth about the person whose face is in the bubble" {
+  set_time_limit(120s)
+  var rumors = 0
+  for number in 1..=200 {
+    play_week(number, (_, week) => {
+      seat = week.seat() else return
+      (_, some(said)) = narrate(week, seat).cut_text(" says ") else return
+      face = shot_at(week, seat).acting?.partner_look
+      subject = week.occupants.first_where(occupant => occupant.person.look == face)
+        else panic("nobody has that face")
+      errand = subject.plan().errand else panic("a bystander is being gossiped about")
+      state = match subject.scene_alone(seat.day, errand.from) {
+        :reveal(:secret(_)) => "has a secret"
+        :worry(_) => "is troubled"
+        else => panic("their story has moved on")
+      }
+
+      expect said.starts_with(
+        "{subject.person.name} {state}, and goes to {errand.room.label()} {hours(errand)}."
+      )
+      expect errand.room != subject.plan().desk
+      rumors += 1
+    }, gossips: true)
+  }
+
+  expect rumors >= 200
+}
+
+test "a rumor is pinned until there's a diary or no more to see, is true, and is never covered" {
+  set_time_limit(120s)
+  var shown = 0, outdated = 0
+  for number in 201..=300 {
+    play_week(number, (_, week) => {
+      listed = leads(week)
+      pins = listed.flat_map(pinned_places)
+      expect Set.of(pins.map(pin => pin.room)).size == pins.size
+
+      var expected = 0
+      for stop in week.log.stops {
+        rumor = stop.rumor else continue
+        subject = week.occupants[rumor.who]
+        is_closed = rumor.has_secret
+          and not rumor.plot.is_long
+          and week.log.has_witnessed(:secret(rumor.plot))
+        if is_closed or week.log.has_tapped_for(rumor.who) { continue }
+        if subject.reading is not none {
+          outdated += 1
+          continue
+        }
+
+        errand = subject.plan().errand else panic("a bystander is being gossiped about")
+        teller = week.owner_of(stop.room) else panic("a bystander is always at their desk")
+        lead = listed.first_where(one => one.who == rumor.who) else panic("they aren't listed")
+        expect pinned_places(lead).any(
+          pin => pin.room == errand.room and pin.presence == :rumored(errand, teller.person.name)
+        )
+        expected += 1
+      }
+
+      expect pins.count(pin => pin.presence is :rumored(_, _)) == expected
+      shown += expected
+    }, gossips: true)
+  }
+
+  expect shown >= 10 and outdated >= 10
 }
 
 // This was recorded before there was gossip. If it changes, so do the weeks that players have
