@@ -3,7 +3,7 @@
 import ./drama { News, Part, panels_per_scene }
 import ./logbook { Deed, Sight, Stop }
 import ./people { Errand, Occupant, Person, Plan }
-import ./tower { Minute, Room, shift_minutes }
+import ./tower { Day, Minute, Room, shift_minutes }
 import ./week { Week }
 
 pub data Witnessed { news: News, room: Room, sight: Sight }
@@ -52,12 +52,31 @@ pub data Lead { key who: Size, person: Person, picture: Picture, whereabouts: Li
 
 // Lists the leads by name, since the cast's own order would give away who belongs with whom.
 pub fn leads(week: Week) -> List<Lead> {
+  claim every lead in result { has_no_false_rumor(lead, week.occupants) }
+
   var found = List<Lead>()
   for who in 0..week.occupants.size {
     if lead_on(week, who) is some(lead) { found.push(lead) }
   }
 
   found.sorted_by(lead => lead.person.name[..])
+}
+
+// A washer who goes where a rumor says, on any day and within its hours, finds that person there.
+spec fn has_no_false_rumor(lead: Lead, occupants: [Occupant]) -> Bool {
+  lead.who < occupants.size
+    and lead.person == occupants[lead.who].person
+    and every place in lead.whereabouts {
+      if place.presence is :rumored(errand, _) {
+        occupants[lead.who].reading is none and every day: Day {
+          every minute: Minute {
+            if errand.from <= minute < errand.until {
+              occupants[lead.who].room_at(day, minute) == place.room
+            }
+          }
+        }
+      }
+    }
 }
 
 fn lead_on(week: Week, who: Size) -> Lead? {

@@ -1,6 +1,6 @@
 // A week of descents: which moves are allowed, and what each one does.
 import ./drama { News, Part, Plot }
-import ./gossip { rumor_at, will_gossip }
+import ./gossip { describes, is_the_right_rumor, rumor_at, will_gossip }
 import ./logbook { Deed, Logbook, Sight, Stop }
 import ./people { Note, Occupant, Person, gives_away }
 import ./tower { Column, Day, Minute, Room, day_after, shift_minutes, top_floor }
@@ -27,6 +27,12 @@ pub type Week {
   }
   // Nobody acts on a note that was never written.
   claim every occupant in @occupants { has_read_only(occupant, @notes) }
+  // A rumor gives its person's own part, and the errand that they have until they read something.
+  claim every stop in @log.stops {
+    if stop.rumor is some(rumor) {
+      rumor.who < @occupants.size and describes(rumor, @occupants[rumor.who].person)
+    }
+  }
   claim if @log.stops.last() is some(stop) { Int(stop.day) <= Int(@day) }
   // This binds any method that's added later, such as an undo, as well as `play`.
   claim every method { keeps_the_past(old self, self) }
@@ -138,6 +144,22 @@ pub fn Week.play(edit self, move: Move) {
   // It records what is really behind its window at that minute.
   claim if makes_stop {
     @seat() is some(stop) and stop.sight == sight_in(@occupants, stop.room, @day, stop.minute)
+  }
+
+  // Only gossip tells a rumor, and it's chosen by how things stand as its minute ends.
+  claim if makes_stop and @seat() is some(stop) {
+    if move == :work(:gossip) {
+      is_the_right_rumor(stop.rumor, stop.room, @occupants, old @log)
+    } else {
+      stop.rumor is none
+    }
+  }
+
+  // Hearsay isn't witnessing, and it leaves nothing for anyone to read.
+  claim if move == :work(:gossip) {
+    @notes == old @notes
+      and (every news: News { @log.has_witnessed(news) == (old @log).has_witnessed(news) })
+      and every sight: Sight { @log.panels_read(sight) == (old @log).panels_read(sight) }
   }
 
   // Even the day's first stop takes time.
@@ -349,6 +371,11 @@ pub fn sight_in(occupants: [Occupant], room: Room, day: Day, minute: Minute) -> 
       (sight.scene == :reveal(news))
         == (is_alone and gives_away(occupants[sight.who], news, day, minute))
     }
+  }
+
+  // A bystander's strip is how gossip tells them from the people in stories.
+  claim if result is some(sight) {
+    (sight.scene is :idle(_)) == (occupants[sight.who].person.part is :bystander(_))
   }
 
   who = try occupants.find_where(occupant => occupant.room_at(day, minute) == room)
