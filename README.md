@@ -69,8 +69,9 @@ need an answer is taken from the game's own table.
   down one floor, the other deeds stay at the window, and what's written is the news that was
   chosen. Only going home ends a day. It leads to the next morning, or on Friday ends the week.
 - **A move is allowed just when it should be:** a drop from the roof, going home from the seat, and
-  a deed if it will be done by ten, with a floor to lower to or witnessed news to write. Any other
-  move changes nothing, and no move makes the week's rules panic.
+  a deed if it will be done by ten, with a floor to lower to, witnessed news to write, or a
+  bystander whose three panels you've watched and who hasn't gossiped today. Any other move changes
+  nothing, and no move makes the week's rules panic.
 - **You can pass on only what you've witnessed.** Whatever is written was given away at three
   earlier stops, as you lowered or lingered. A window gives news away just when its teller is alone
   there, out on their errand, so a hint at a desk never counts. An answer is given away only by
@@ -86,6 +87,12 @@ need an answer is taken from the game's own table.
 - **News stays read, so a mended story stays mended.** It's mended just when its secret has been
   read, and any answer too. Friday's account gives a story that outcome then, and only then.
 - **Friday's account has every story in the cast,** however little you saw of it, and no other.
+- **A rumor is about the right person, and is true as it's told.** They're chosen as Gossip above
+  says, and it gives their own part and errand. There's none just when nobody's left.
+- **A rumored errand in the notebook is never out of date.** While it's listed, that person has read
+  nothing, and their timetable has them in that room for all of those hours.
+- **Gossip turns no panel, witnesses nothing and puts nothing in the soap,** so it changes nobody's
+  plans. Soap that's already wet can be read in its minute, as in any other.
 - The news that you carry is all that you've witnessed and nobody has read, and no more.
 
 The proofs stop at the value of a week. They don't cover the casting that feeds it, the saving and
@@ -96,19 +103,24 @@ replaying of its moves, or anything that the page shows. These are **only tested
 - That neither a doubled Enter nor a press in a tab that's out of date loses a day or a week.
 - That a tower's number still means the same people. A test has a fingerprint of all 999 casts, and
   another opens a save that's written out by hand.
+- That weeks without gossip play as they did before it, by a fingerprint of a hundred of them, and
+  that an old save can go on to gossip.
 - That in all 999 towers, each of six stories has one keeper and one seeker, only those two ever
   share a room, and no two people share an outfit.
 - That all six stories can be mended in one week. A test plays all 999 towers to a perfect end.
 - Which scene plays when no news is being given away, that you're told of each reading, and that
   the notebook has only the pictures and whereabouts that you've earned. Tests play hundreds of
   whole weeks.
+- That the line and the bubble give the rumor that was chosen, and no desk. That it's listed with its
+  teller and pinned for just as long as it should be, and that no pin covers another.
 - That whoever leaves a room empty in front of you is named, and nobody else.
 - That the glass shows every wet note, and that you're told the last minute when one can be read.
 - That each secret has a picture in common with its reader's trouble.
 - That a descent fits at 667 by 375, 844 by 390, 940 by 700, 390 by 800, 1280 by 800 and six other
   sizes, with the strip's panels at least 110 pixels wide.
-- The rest of the notebook and of Friday's account, such as which stories count as missed, and their
-  phone layout. Page tests read back the words and figures, and a few pixels of the drawing.
+- The rest of the notebook and of Friday's account, such as which stories count as missed or only
+  heard of, and their phone layout. Page tests read back the words and figures, and a few pixels of
+  the drawing, such as a pin's color and the width of its name.
 
 The rest of the drawing was checked by eye. Tests check when a chime is chosen, but nobody has
 listened to the sounds.
@@ -129,6 +141,10 @@ listened to the sounds.
 - An empty room has a blank strip, on a screen of any size.
 - If a room empties while you linger, tap or write, the line names whoever was in it as you began.
 - A window holds several notes at once, and each dries in its own time.
+- "Nothing new" uses up a bystander's gossip for the day, as a rumor does.
+- Once you've heard of someone, even a glance at them counts as a sighting, before or after.
+- If you've seen someone in the room of their rumor, only the rumor is pinned there. The notebook
+  lists both.
 - If another tab has played on without this one hearing, a press here only brings it up to date.
 - If the saved week can't be read, the page says so and offers a new one. The old text is kept in
   the browser, under "week.unread".
@@ -137,7 +153,7 @@ listened to the sounds.
 
 | In site/src | What's there |
 |-|-|
-| rules/ | The tower, its people, the logbook and the week, with no vars or views |
+| rules/ | The tower, its people, the logbook, gossip and the week, with no vars or views |
 | comic/ | The scripts of the strips, and which panel a window shows |
 | words/ | The messages, the line under the window, and the endings |
 | paint/ | Everything that's drawn on a canvas |
