@@ -51,8 +51,12 @@ the line invites you to, or says why you can't.
 - **You learn** their name, whether they have a secret or are troubled, and their errand's room and
   hours, but never their desk. The bystander's bubble has their face and their story's picture.
 - **Hearsay isn't witnessing.** It turns no panel, gives you nothing to write, and changes no plans.
-- **In the notebook** they join People to watch, with the errand and who told you, beside your own
-  sightings. The rumor is their picture until you've seen them, and their diary replaces it.
+- **In the notebook** they join People to watch. The errand is under their name, beside your own
+  sightings, until their diary replaces both. The whisper is their picture until you've seen them.
+- **At the foot of their entry** are the bystander's words, as the line gave them, and the whisper,
+  unless it's still the entry's own picture. They stay after a sighting or a tap, and go when the
+  entry does. They go sooner only if that person reads your news. That changes their plans, and
+  the notebook never shows a rumor that's no longer true.
 - **Each morning** a rumor is pinned to its room as a purple speech bubble, with the hours. The pins
   of diaries and sightings are round and gold. Every pin has its person's name.
 - **On Friday** a story is "Only heard of" if you saw neither of its people, but heard of either.
