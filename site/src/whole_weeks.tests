@@ -6,7 +6,7 @@ import ./comic/shot { Acting, beats_shown, shot_at, shot_of, shot_of_lead }
 import ./paint/pins { pinned_places }
 import ./rules/casting { TowerNumber, cast }
 import ./rules/logbook { Deed }
-import ./rules/notebook { carried_news, leads }
+import ./rules/notebook { carried_news, is_ahead, leads }
 import ./rules/stories { stories_of }
 import ./rules/tower { Column }
 import ./rules/week { Move, Week }
@@ -263,4 +263,35 @@ test "weeks without gossip have the stops, readings, leads and outcomes that the
   }
 
   expect codec.hex(hash.digest()[..8]) == "ba6ce9d92e4c6dbc"
+}
+
+// This was recorded before the notebook kept a bystander's words.
+test "weeks with gossip have the rumors, leads, pins and outcomes that they always had" {
+  set_time_limit(120s)
+  var hash = sha256.Sha256()
+  for number in 1..=100 {
+    play_week(number, (_, week) => {
+      if week.seat() is some(seat) {
+        hash.add("{seat.room.label()} {seat.minute} {narrate(week, seat)}")
+      }
+
+      for lead in leads(week) {
+        hash.add(lead.person.name + shot_of_lead(week, lead).description())
+        for place in lead.whereabouts {
+          hash.add("{place.room.label()} {when_there(place.presence)} {is_ahead(week, place)}")
+        }
+
+        for pin in pinned_places(lead) {
+          is_rumor = pin.presence is :rumored(_, _)
+          hash.add("{pin.room.label()} {is_rumor}")
+        }
+      }
+
+      if week.is_over {
+        hash.add(stories_of(week).map(story => story.outcome.name).join(" "))
+      }
+    }, gossips: true)
+  }
+
+  expect codec.hex(hash.digest()[..8]) == "870da68b32542b7c"
 }
