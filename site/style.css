@@ -170,11 +170,30 @@ aside h3 { color: var(--faint); font-size: 0.8rem; font-weight: 700; letter-spac
   > li { display: flex; align-items: center; gap: 0.7rem; line-height: 1.3 }
   .vignette { flex: none; width: 7rem }
   p { font-size: 0.85rem }
-  .hearsay { color: #5b3a9b; font-style: italic }
   mark { padding: 0 0.35rem; border-radius: 1rem; background: var(--gold); font-size: 0.75rem }
   q { flex: 1; color: #1f628f; font-weight: 700 }
   button.inked { flex: none; width: 4rem; font-size: 0.9rem }
   button.inked:enabled { background: #d6eefb }
+}
+
+.leads li { flex-wrap: wrap; row-gap: 0.4rem }
+.leads li > div { flex: 1 }
+
+/* It's tinted, so that its picture doesn't look like the start of another entry. */
+.entries .hearsay {
+  display: flex;
+  flex: 100%;
+  flex-wrap: wrap;
+  align-items: center;
+  gap: 0.4rem 0.7rem;
+  padding: 0.4rem;
+  border-radius: 0.4rem;
+  background: #ece2fb;
+  color: #5b3a9b;
+  font-style: italic;
+
+  .vignette { width: 6.6rem }
+  p { flex: 1 6.5rem }
 }
 
 .tally { justify-self: start; padding: 0.1rem 0.7rem; border-radius: 1rem; background: var(--ink); color: var(--gold); font-weight: 700 }

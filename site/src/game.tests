@@ -37,6 +37,22 @@ test "the rest of a week that the first version saved can have gossip" {
   expect tab.texts(role(:status)) == ["Dana says Paz has a secret, and goes to 8E 9:15–9:30."]
 }
 
+const save_with_gossip = """
+  \{"tower": 566, "moves": [
+    \{"drop": "d"}, \{"work": "lower"}, \{"work": "lower"}, \{"work": "lower"},
+    \{"work": "linger"}, \{"work": "linger"}, \{"work": "gossip"},
+    \{"work": "lower"}, \{"work": "lower"}, \{"work": "tap"}, "go_home"
+  ]}
+  """
+
+test "a week that was saved when a tap still wiped out gossip gets it back" {
+  tab = open_game([])
+  tab.store(:local, "week", save_with_gossip)
+  tab.reload()
+  expect tab.is_visible("Tuesday morning")
+  expect tab.texts(css(".hearsay p")) == ["Tam says Uri is troubled, and goes to 7D 9:10–9:35."]
+}
+
 test "a saved move that breaks the rules is passed over" {
   tab = open_game([:drop(:a), :work(:lower), :drop(:b), :work(:write(:secret(:cat)))])
   expect tab.is_visible("Monday 9:04")

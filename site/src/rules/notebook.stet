@@ -47,8 +47,14 @@ pub data Whereabouts { room: Room, presence: Presence }
 // The latest sight that the washer had of someone, or else the stop where they were gossiped about.
 pub type Picture = seen(room: Room, sight: Sight) | heard(Stop)
 
-// Someone who's worth finding.
-pub data Lead { key who: Size, person: Person, picture: Picture, whereabouts: List<Whereabouts> }
+// Someone who's worth finding. `gossip` is the stop where a bystander told of them.
+pub data Lead {
+  key who: Size,
+  person: Person,
+  picture: Picture,
+  whereabouts: List<Whereabouts>,
+  gossip: Stop?,
+}
 
 // Lists the leads by name, since the cast's own order would give away who belongs with whom.
 pub fn leads(week: Week) -> List<Lead> {
@@ -88,7 +94,7 @@ fn lead_on(week: Week, who: Size) -> Lead? {
   has_strip = stops
     .filter_map(stop => stop.sight)
     .any(sight => week.log.panels_read(sight) == panels_per_scene)
-  gossip = week.log.stops.first_where(stop => stop.rumor?.who == who)
+  gossip = gossip_about(week, who)
   if not has_diary and not has_strip and gossip is none { return none }
 
   picture = last_seen(who, occupant, stops) else Picture.heard(try gossip)
@@ -98,7 +104,13 @@ fn lead_on(week: Week, who: Size) -> Lead? {
     from_gossip(week, gossip) + from_sightings(stops)
   }
 
-  Lead { who, person: occupant.person, picture, whereabouts }
+  Lead { who, person: occupant.person, picture, whereabouts, gossip }
+}
+
+// Reading the washer's news changes someone's plans, so what was said of them is no longer true.
+fn gossip_about(week: Week, who: Size) -> Stop? {
+  if week.occupants[who].reading is not none { return none }
+  week.log.stops.first_where(stop => stop.rumor?.who == who)
 }
 
 fn still_matters(week: Week, part: Part) -> Bool {

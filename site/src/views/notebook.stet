@@ -1,11 +1,11 @@
 // The washer's notebook, beside the canvas.
-import ../comic/shot { shot_of, shot_of_lead }
+import ../comic/shot { shot_at, shot_of, shot_of_lead }
 import ../game
 import ../rules/drama { panels_per_scene }
 import ../rules/logbook { Deed }
 import ../rules/notebook { Lead, Witnessed, carried_news, is_ahead }
 import ../words/messages { message }
-import ../words/narration { when_there }
+import ../words/narration { about_gossip, when_there }
 import ./vignette { Vignette }
 
 // While this has the focus, the arrow keys scroll it. `on.leave` asks for the focus to be taken
@@ -95,8 +95,13 @@ view LeadEntry(lead: Lead) {
           " {when_there(place.presence)}"
           if is_ahead(game.week, place) { " " <mark>"below"</mark> }
         </p>
-        if place.presence is :rumored(_, teller) { <p class="hearsay">"heard from {teller}"</p> }
       }
     </div>
+    if lead.gossip is some(stop) {
+      <footer class="hearsay">
+        if lead.picture is not :heard(_) { <Vignette shot={shot_at(game.week, stop)}/> }
+        <p>{about_gossip(game.week, stop)}</p>
+      </footer>
+    }
   </li>
 }
