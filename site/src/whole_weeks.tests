@@ -2,7 +2,7 @@
 import codec
 import random
 import sha256
-import ./comic/shot { Acting, beats_shown, shot_at, shot_of, shot_of_lead }
+import ./comic/shot { Acting, Shot, beats_shown, shot_at, shot_of, shot_of_lead }
 import ./paint/pins { pinned_places }
 import ./rules/casting { TowerNumber, cast }
 import ./rules/logbook { Deed }
@@ -10,7 +10,7 @@ import ./rules/notebook { carried_news, is_ahead, leads }
 import ./rules/stories { stories_of }
 import ./rules/tower { Column }
 import ./rules/week { Move, Week }
-import ./words/narration { hours, narrate, recap, when_there }
+import ./words/narration { about_gossip, hours, narrate, recap, when_there }
 
 // Moves that were wholly random would hardly ever deliver anything. So this washer tends to stay
 // for a secret, and to write where its reader will be at some time of the day.
@@ -234,6 +234,52 @@ test "a rumor is pinned until there's a diary or no more to see, is true, and is
   }
 
   expect shown >= 10 and outdated >= 10
+}
+
+// Words a rumor from what someone really does on their errand now.
+fn truth_about(week: Week, who: Size) -> Text? {
+  subject = week.occupants[who]
+  errand = try subject.plan().errand
+  state = match subject.scene_alone(week.day, errand.from) {
+    :reveal(:secret(_)) => "has a secret"
+    :worry(_) => "is troubled"
+    else => return none
+  }
+
+  "{subject.person.name} {state}, and goes to {errand.room.label()} {hours(errand)}."
+}
+
+test "an entry has the words and whisper that were told of its person, for as long as they're true" {
+  set_time_limit(120s)
+  var unseen = 0, seen = 0, tapped = 0, outdated = 0
+  for number in 301..=400 {
+    var told = Map<Text, (Text, Shot)>()
+    play_week(number, (_, week) => {
+      if week.seat() is some(seat) and narrate(week, seat).contains(" says ") {
+        (sentence, _) = narrate(week, seat).cut('.')
+        told[sentence.words().list()[2]] = ("{sentence}.", shot_at(week, seat))
+      }
+
+      for lead in leads(week) {
+        kept = lead.gossip.map(stop => (about_gossip(week, stop), shot_at(week, stop)))
+        (words, whisper) = told.get(lead.person.name) else {
+          expect kept is none
+          continue
+        }
+
+        if truth_about(week, lead.who) is some(truth) and words.ends_with(" says {truth}") {
+          expect kept == (words, whisper)
+          if lead.picture is :heard(_) { unseen += 1 } else { seen += 1 }
+          if week.log.has_tapped_for(lead.who) { tapped += 1 }
+        } else {
+          expect kept is none
+          outdated += 1
+        }
+      }
+    }, gossips: true)
+  }
+
+  expect unseen >= 10 and seen >= 10 and tapped >= 10 and outdated >= 10
 }
 
 // This was recorded before there was gossip. If it changes, so do the weeks that players have
