@@ -222,13 +222,14 @@ test "a rumor is pinned until there's a diary or no more to see, is true, and is
         errand = subject.plan().errand else panic("a bystander is being gossiped about")
         teller = week.owner_of(stop.room) else panic("a bystander is always at their desk")
         lead = listed.first_where(one => one.who == rumor.who) else panic("they aren't listed")
-        expect pinned_places(lead).any(
-          pin => pin.room == errand.room and pin.presence == :rumored(errand, teller.person.name)
-        )
+        expect pinned_places(lead)
+          .any(pin => pin.room == errand.room and pin.presence == :rumored(errand))
+        expect lead.gossip == stop
+        expect about_gossip(week, stop).starts_with("{teller.person.name} says ")
         expected += 1
       }
 
-      expect pins.count(pin => pin.presence is :rumored(_, _)) == expected
+      expect pins.count(pin => pin.presence is :rumored(_)) == expected
       shown += expected
     }, gossips: true)
   }
@@ -328,7 +329,7 @@ test "weeks with gossip have the rumors, leads, pins and outcomes that they alwa
         }
 
         for pin in pinned_places(lead) {
-          is_rumor = pin.presence is :rumored(_, _)
+          is_rumor = pin.presence is :rumored(_)
           hash.add("{pin.room.label()} {is_rumor}")
         }
       }

@@ -11,13 +11,13 @@ const speech_bubble = "M-70-216h140q30 0 30 30v100h-200v-46l-56 14l56-52v-16q0-3
 
 // A window has room for one pin, and a rumor's hours say more than a sighting in the same room.
 pub fn pinned_places(lead: Lead) -> List<Whereabouts> {
-  rumor = lead.whereabouts.first_where(place => place.presence is :rumored(_, _))
+  rumor = lead.whereabouts.first_where(place => place.presence is :rumored(_))
   lead.whereabouts.filter(place => place == rumor or place.room != rumor?.room)
 }
 
 // Draws around the middle of the window's lower edge.
 pub fn draw_pin(pen: Pen, person: Person, presence: Presence) {
-  is_rumor = presence is :rumored(_, _)
+  is_rumor = presence is :rumored(_)
   (card, lettering) = if is_rumor { (purple, paper) } else { (paper, ink) }
   if is_rumor { pen.shape(speech_bubble, lilac) } else { pen.ball(0.0, -142.0, 76.0, gold) }
   pen.at(0.0, -154.0, () => draw_portrait(pen, Look(person.look)), scale: 1.3)

@@ -36,11 +36,7 @@ pub fn carried_news(week: Week) -> List<Witnessed> {
 
 // A diary gives an errand's hours and a desk. Without it, the washer knows only of sightings, and
 // of an errand that a bystander has told of.
-pub type Presence =
-  | during(Errand)
-  | otherwise
-  | seen_at(Minute)
-  | rumored(errand: Errand, teller: Text)
+pub type Presence = during(Errand) | otherwise | seen_at(Minute) | rumored(Errand)
 
 pub data Whereabouts { room: Room, presence: Presence }
 
@@ -73,7 +69,7 @@ spec fn has_no_false_rumor(lead: Lead, occupants: [Occupant]) -> Bool {
   lead.who < occupants.size
     and lead.person == occupants[lead.who].person
     and every place in lead.whereabouts {
-      if place.presence is :rumored(errand, _) {
+      if place.presence is :rumored(errand) {
         occupants[lead.who].reading is none and every day: Day {
           every minute: Minute {
             if errand.from <= minute < errand.until {
@@ -101,7 +97,7 @@ fn lead_on(week: Week, who: Size) -> Lead? {
   whereabouts = if has_diary {
     from_diary(occupant.plan())
   } else {
-    from_gossip(week, gossip) + from_sightings(stops)
+    from_gossip(gossip) + from_sightings(stops)
   }
 
   Lead { who, person: occupant.person, picture, whereabouts, gossip }
@@ -134,15 +130,9 @@ fn from_diary(plan: Plan) -> List<Whereabouts> {
   [Whereabouts { room: errand.room, presence: :during(errand) }, desk]
 }
 
-fn from_gossip(week: Week, gossip: Stop?) -> List<Whereabouts> {
+fn from_gossip(gossip: Stop?) -> List<Whereabouts> {
   errand = gossip?.rumor?.errand else return []
-  teller = gossip?.sight?.who else panic("an empty room doesn't gossip")
-  [
-    Whereabouts {
-      room: errand.room,
-      presence: :rumored(errand, week.occupants[teller].person.name),
-    },
-  ]
+  [Whereabouts { room: errand.room, presence: :rumored(errand) }]
 }
 
 fn from_sightings(stops: [Stop]) -> List<Whereabouts> {
@@ -156,7 +146,7 @@ pub fn is_ahead(week: Week, place: Whereabouts) -> Bool {
   seat = week.seat() else return false
   floors = seat.room.floor - place.room.floor
   if place.room.column != seat.room.column or floors <= 0 { return false }
-  until = if place.presence is :during(errand) | :rumored(errand, _) {
+  until = if place.presence is :during(errand) | :rumored(errand) {
     errand.until
   } else {
     shift_minutes

@@ -55,12 +55,12 @@ test "a rumor makes a lead of someone who was only glanced at, and keeps that gl
   work(edit week, [:gossip])
   feeding = Errand { room: room(12, :a), from: 0, until: 20 }
   expect names(week) == ["Ada"] and leads(week)[0].picture is :seen(_, _)
-  expect leads(week)[0].whereabouts.map(place => place.presence)
-    == [:rumored(feeding, "Edie"), :seen_at(2)]
+  expect leads(week)[0].whereabouts.map(place => place.presence) == [:rumored(feeding), :seen_at(2)]
+  expect leads(week)[0].gossip == week.seat()
 }
 
 test "a rumored errand is ahead only if it can be reached before it ends" {
   errand = Errand { room: room(10, :a), from: 0, until: each(10, 11) }
-  place = Whereabouts { room: errand.room, presence: :rumored(errand, "Edie") }
+  place = Whereabouts { room: errand.room, presence: :rumored(errand) }
   expect is_ahead(week_with_news(), place) == (errand.until == 11)
 }

@@ -11,7 +11,7 @@ pub fn hours(errand: Errand) -> Text { "{clock_time(errand.from)}–{clock_time(
 
 pub fn when_there(presence: Presence) -> Text {
   match presence {
-    :during(errand) | :rumored(errand, _) => hours(errand)
+    :during(errand) | :rumored(errand) => hours(errand)
     :otherwise => "desk"
     :seen_at(minute) => "seen {clock_time(minute)}"
   }
