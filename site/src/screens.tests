@@ -3,7 +3,9 @@ import json
 import test_tabs { BoundingBox, BrowserTab, TestColor, css, role, wait }
 import ./game { Saved }
 import ./paint/layout { close_up, pane, window_left, window_top }
-import ./playing { at_lou, click_all, full_notebook, lowers, open_game, rest_of_week, two_secrets }
+import ./playing {
+  at_lou, at_tam, click_all, full_notebook, lowers, open_game, rest_of_week, two_secrets,
+}
 import ./rules/tower { Room }
 import ./rules/week { Move }
 
@@ -187,5 +189,29 @@ test "the end of the notebook can be read without losing sight of the descent" {
   tab.click(css(".leads li:last-child"))
   expect_all_in_view(tab, screen)
   tab.press("t")
+  expect buttons(tab) == at_first
+}
+
+test "both pictures and all of Tam's words fit the notebook, and the buttons keep still" {
+  set_time_limit(120s)
+  screen = each(screens)
+  tab = open_game(at_tam)
+  tab.resize(screen.0, screen.1)
+  at_first = buttons(tab)
+  for press in ["Gossip", "Lower", "Lower", "Tap"] {
+    tab.click(press)
+    expect buttons(tab) == at_first and not tab.overflows_horizontally(css(".notebook"))
+  }
+
+  expect_all_readable(tab)
+  tab.scroll_by(css(".notebook"), 0.0, 1000.0)
+  parts = tab.bounding_boxes(css(".leads canvas, .leads li > div, .hearsay p"))
+  expect parts.size == 4 and not tab.overflows_horizontally(css(".hearsay p"))
+  for i, part in parts {
+    expect holds(tab.bounding_box(css("aside")), part)
+    expect not parts[..i].any(other => other.overlaps(part))
+  }
+
+  expect_all_in_view(tab, screen)
   expect buttons(tab) == at_first
 }
