@@ -26,6 +26,7 @@ pub view Help(on.close) {
       <li>
         <b>"Gossip"</b>
         " with a bystander, whose strip is only office life, once you've watched all three panels. Each will tell you one rumor a day: who has a secret or is troubled, and where they go and when. A rumor gives you nothing to write, so go and see for yourself."
+        " People to watch keeps the whisper and the words for as long as that person is listed, unless your news changes their plans."
       </li>
       <li>
         <b>"Write"</b>
