@@ -1,6 +1,7 @@
 // What the washer has found out so far. All of it comes from the logbook, or from a note that was
 // read.
 import ./drama { News, Part, panels_per_scene }
+import ./gossip { describes }
 import ./logbook { Deed, Sight, Stop }
 import ./people { Errand, Occupant, Person, Plan }
 import ./tower { Day, Minute, Room, shift_minutes }
@@ -55,6 +56,8 @@ pub data Lead {
 // Lists the leads by name, since the cast's own order would give away who belongs with whom.
 pub fn leads(week: Week) -> List<Lead> {
   claim every lead in result { has_no_false_rumor(lead, week.occupants) }
+  claim every lead in result { has_only_true_gossip(lead, week) }
+  claim every lead in result { has_lost_no_gossip(lead, week) }
 
   var found = List<Lead>()
   for who in 0..week.occupants.size {
@@ -79,6 +82,28 @@ spec fn has_no_false_rumor(lead: Lead, occupants: [Occupant]) -> Bool {
         }
       }
     }
+}
+
+// An entry's gossip was really told, was about its own person, and still gives their part and the
+// errand that they keep to.
+spec fn has_only_true_gossip(lead: Lead, week: Week) -> Bool {
+  stop = lead.gossip else return true
+  week.log.stops.has(stop)
+    and stop.rumor is some(rumor)
+    and rumor.who == lead.who
+    and describes(rumor, lead.person)
+    and lead.who < week.occupants.size
+    and week.occupants[lead.who].reading is none
+    and week.occupants[lead.who].plan().errand == rumor.errand
+}
+
+// No sighting or tap takes gossip out of an entry. Only a change of plans does.
+spec fn has_lost_no_gossip(lead: Lead, week: Week) -> Bool {
+  lead.who < week.occupants.size and every stop in week.log.stops {
+    if stop.rumor is some(rumor) and rumor.who == lead.who {
+      lead.gossip is not none or week.occupants[lead.who].reading is not none
+    }
+  }
 }
 
 fn lead_on(week: Week, who: Size) -> Lead? {
