@@ -95,6 +95,10 @@ need an answer is taken from the game's own table.
   says, and it gives their own part and errand. There's none just when nobody's left.
 - **A rumored errand in the notebook is never out of date.** While it's listed, that person has read
   nothing, and their timetable has them in that room for all of those hours.
+- **An entry's gossip was really told, was about that person, and is still true.** It gives their own
+  part and the errand that they keep to, and they've read nothing.
+- **No sighting or tap loses gossip.** Anyone who's listed, and whom you've heard a rumor of, has it
+  in their entry unless they've read your news. Its words and its picture are only tested.
 - **Gossip turns no panel, witnesses nothing and puts nothing in the soap,** so it changes nobody's
   plans. Soap that's already wet can be read in its minute, as in any other.
 - The news that you carry is all that you've witnessed and nobody has read, and no more.
@@ -108,15 +112,18 @@ replaying of its moves, or anything that the page shows. These are **only tested
 - That a tower's number still means the same people. A test has a fingerprint of all 999 casts, and
   another opens a save that's written out by hand.
 - That weeks without gossip play as they did before it, by a fingerprint of a hundred of them, and
-  that an old save can go on to gossip.
+  that an old save can go on to gossip. A second fingerprint has the rumors, lists and pins of a
+  hundred weeks with gossip.
 - That in all 999 towers, each of six stories has one keeper and one seeker, only those two ever
   share a room, and no two people share an outfit.
 - That all six stories can be mended in one week. A test plays all 999 towers to a perfect end.
 - Which scene plays when no news is being given away, that you're told of each reading, and that
   the notebook has only the pictures and whereabouts that you've earned. Tests play hundreds of
   whole weeks.
-- That the line and the bubble give the rumor that was chosen, and no desk. That it's listed with its
-  teller and pinned for just as long as it should be, and that no pin covers another.
+- That the line and the bubble give the rumor that was chosen, and no desk. That it's listed and
+  pinned for just as long as it should be, and that no pin covers another.
+- That an entry has the very words and whisper that you were given, with the whisper just once, after
+  a reload and in an older save too. That they fit the notebook at the five sizes named below.
 - That whoever leaves a room empty in front of you is named, and nobody else.
 - That the glass shows every wet note, and that you're told the last minute when one can be read.
 - That each secret has a picture in common with its reader's trouble.
