@@ -63,23 +63,27 @@ the line invites you to, or says why you can't.
 
 ## The rules it keeps
 
-These are **proved**, for any cast and any moves, by the claims in site/src/rules. The helpers that
-say where someone is, whom news concerns and when soap is wet have claims of their own. Which plots
-need an answer is taken from the game's own table.
+These are **proved**, for any moves in any tower, by the claims in site/src/rules. Each story has a
+*keeper*, who has a secret, and a *seeker*, who is troubled and needs to read it. In some stories the
+seeker then has an answer for the keeper. The proofs take the game's word for which stories those
+are.
 
 - **You never move upward within a day.** The seat also keeps to one column, and no day comes again.
-- **Every stop costs whole minutes,** just as many as the table above says. A drop costs two.
-- **Each move does what was asked.** A drop starts on floor 12 of the chosen column, lowering goes
-  down one floor, the other deeds stay at the window, and what's written is the news that was
-  chosen. Only going home ends a day. It leads to the next morning, or on Friday ends the week.
-- **A move is allowed just when it should be:** a drop from the roof, going home from the seat, and
-  a deed if it will be done by ten, with a floor to lower to, witnessed news to write, or a
-  bystander whose three panels you've watched and who hasn't gossiped today. Any other move changes
-  nothing, and no move makes the week's rules panic.
-- **You can pass on only what you've witnessed.** Whatever is written was given away at three
-  earlier stops, as you lowered or lingered. A window gives news away just when its teller is alone
-  there, out on their errand, so a hint at a desk never counts. An answer is given away only by
-  someone who has read the secret.
+- **Every stop costs whole minutes,** just as many as the table above says. Choosing a column costs
+  two.
+- **Each move does what was asked.** Choosing a column takes you to its floor 12, and Lower goes down
+  one floor. Linger, Tap, Gossip and Write stay at the window, and Write writes the news that you
+  chose. Only going home ends a day. It leads to the next morning, or on Friday ends the week.
+- **A move is allowed just when it should be.** On the roof you can choose a column. In the seat you
+  can go home, or make any other move that will be done by ten. Lower also needs a floor below, Write
+  needs news that you've witnessed, and Gossip needs a bystander whose three panels you've watched
+  and who hasn't gossiped today. A move that's refused changes nothing, and working out a move never
+  crashes.
+- **You can pass on only what you've witnessed.** That means seeing it given away at three stops, as
+  you lowered or lingered. A keeper gives away the secret until they're answered, and a seeker gives
+  away the answer once they've read the secret. They do so only when alone and out on their errand,
+  so a hint at a desk never counts.
+- **The news that you carry** is all that you've witnessed and nobody has read, and no more.
 - **People change their plans only when a message concerns them and they're there to read it.** A
   secret concerns its story's seeker, and an answer its keeper. The note was really written, on the
   window of the room that they were in, on that same day and under 15 minutes before. Someone who
@@ -88,23 +92,24 @@ need an answer is taken from the game's own table.
 - **News isn't lost on its reader.** They read it in the first minute that they're in a room with
   wet soap that concerns them, unless they already have. That holds until ten, whether you're at the
   window, have moved on or have gone home.
-- **News stays read, so a mended story stays mended.** It's mended just when its secret has been
-  read, and any answer too. Friday's account gives a story that outcome then, and only then.
-- **Friday's account has every story in the cast,** however little you saw of it, and no other.
-- **A rumor is about the right person, and is true as it's told.** They're chosen as Gossip above
-  says, and it gives their own part and errand. There's none just when nobody's left.
-- **A rumored errand in the notebook is never out of date.** While it's listed, that person has read
-  nothing, and their timetable has them in that room for all of those hours.
-- **An entry's gossip was really told, was about that person, and is still true.** It gives their own
-  part and the errand that they keep to, and they've read nothing.
-- **No sighting or tap loses gossip.** Anyone who's listed, and whom you've heard a rumor of, has it
-  in their entry unless they've read your news. Its words and its picture are only tested.
+- **News stays read, so a mended story stays mended.** A story is mended just when its secret has
+  been read, and its answer too if it has one.
+- **Friday's account has every story in the tower,** however little you saw of it, and no other. It
+  calls a story mended just when it is.
+- **A rumor is about the right person, and is true as it's told.** The person is chosen as Gossip
+  above says. The rumor gives their real errand, and rightly says whether they have a secret or are
+  troubled. You hear nothing new only when there's nobody left to tell of.
 - **Gossip turns no panel, witnesses nothing and puts nothing in the soap,** so it changes nobody's
   plans. Soap that's already wet can be read in its minute, as in any other.
-- The news that you carry is all that you've witnessed and nobody has read, and no more.
+- **Gossip in the notebook was really told, was about that person, and is still true.** They've read
+  none of your news, and a rumored errand has them in that room for all of those hours, every day.
+- **While someone is in People to watch, a sighting or a tap never takes their gossip away.** It
+  stays unless they read your news. That they're listed at all, and stay listed after a sighting or
+  a tap, is only tested.
 
-The proofs stop at the value of a week. They don't cover the casting that feeds it, the saving and
-replaying of its moves, or anything that the page shows. These are **only tested**.
+The proofs don't cover how a tower is filled with people, how the week is saved and loaded, or how
+the page puts any of this into words and pictures. Nor do they rule out a crash in the notebook or in
+Friday's account. These are **only tested**.
 
 - That each button and key asks for the right move, and that a reload replays the same week.
 - That reading or scrolling the notebook makes no move, and that Escape or a move leaves it.
@@ -128,7 +133,8 @@ replaying of its moves, or anything that the page shows. These are **only tested
 - That the glass shows every wet note, and that you're told the last minute when one can be read.
 - That each secret has a picture in common with its reader's trouble.
 - That a descent fits at 667 by 375, 844 by 390, 940 by 700, 390 by 800, 1280 by 800 and six other
-  sizes, with the strip's panels at least 110 pixels wide.
+  sizes, with the strip's panels at least 110 pixels wide. Those tests use a mouse, and REVIEWS.md
+  has small screens and touch screens where it doesn't fit.
 - The rest of the notebook and of Friday's account, such as which stories count as missed or only
   heard of, and their phone layout. Page tests read back the words and figures, and a few pixels of
   the drawing, such as a pin's color and the width of its name.
