@@ -55,3 +55,54 @@ Each case begins a new week in tower 566.
 - **On a phone, touching a pin spends the day's choice.** At 667 by 375 a pin's name is under 4 pixels
   high, so it can't be read. Touching it drops down its column at once, with no way back. On Monday
   choose D, lower three times, linger twice, gossip and go home, and then touch Uri's pin.
+
+## 2027-01-08, a second look, at 850352f
+
+One new bug was found, in the drawing. It loses no moves. The two bugs above are still open.
+
+### What was tried
+
+All of it was in Chromium, on the site that `stet build` makes. Touch and keyboard layouts were
+emulated. Nobody has yet listened to the sounds, or tried a real phone or another browser.
+
+- Twenty weeks in random towers, about 1,900 moves. The "below" marks and the order of People to
+  watch were checked after each move. Friday's 120 verdicts, and which of 753 panels are "missed",
+  were checked against what the week had shown, and Zoom was tried on every window. None was wrong.
+- Six hard moments of a descent at 606 sizes, from 320 to 3440 wide, with a mouse and with touch.
+  Friday and its three dialogs on four phone screens. Forced colors, and five notes on one window.
+- Storage that's blocked, cleared in mid-week, or full and then freed. Back to a page that's out of
+  date. Another tab changing towers under an open story or a zoom. Keys under an open dialog.
+- The browser restarting its graphics, and a change of pixel density. The frame rate, and memory
+  over five weeks without a reload.
+
+### Bugs
+
+**3. When the browser restarts its graphics, the strip and every picture in the notebook go blank.**
+
+- Input: in tower 566 choose D, linger twice, lower, linger twice, lower twice, linger twice and
+  gossip. Then restart the browser's graphics process, by the DevTools command
+  `Browser.crashGpuProcess`. That stands in for a driver reset, or a phone taking back its memory.
+- Right: the pictures come back when the browser restores the canvases, as the tower does. They're
+  the puzzle's clues, and README.md says that the strip is on screen after every move and that an
+  entry keeps its whisper.
+- Seen: the tower is drawn again, but Tam's three panels, both pictures of news and Uri's whisper are
+  empty frames, with no word of why. A tap leaves all six empty. The strip comes back at the next
+  window, but the notebook's three are still empty during Tuesday's descent. A reload brings them back.
+
+**More on bugs 1 and 2.** Bug 1 also cuts the buttons off at 500 high, at every width tried from 344
+to 540. Bug 2 is at every sideways touch size tried from 600 to 740 wide, such as 740 by 360, and at
+none from 768 up.
+
+### For the owner to decide
+
+- **The notice that nothing can be saved covers the buttons.** Block the site's data, and choose D at
+  667 by 375. "Your changes couldn't be saved on this device" lies over Tap, Gossip, Lower and Go
+  home. It covers three buttons at 844 by 390 and 940 by 700, and all five at 375 by 553. Dismiss
+  clears it, and later moves don't bring it back.
+- **"You knew, but never told" is also said of news that you wrote.** In tower 566 choose D, linger
+  twice, lower, linger twice, lower four times, linger seven times and write the cat. Uri leaves as
+  you write. Finish the week without writing again, and that's Friday's verdict on The Stowaway.
+- **The letter keys need a Latin keyboard.** With a Russian layout, the D and L keys do nothing. On a
+  French one, 1 needs Shift. The buttons still work.
+- **Small pictures aren't redrawn for a sharper screen.** When the pixel density goes from 1 to 3, the
+  tower is redrawn to match, but the strip and the notebook keep their old pixels, stretched.
