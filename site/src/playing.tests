@@ -6,8 +6,9 @@ import ./rules/week { Move }
 
 // Opens the first tower after these moves. A few frames a second are enough, and keep the tests
 // quick.
-pub fn open_game(moves: [Move]) -> BrowserTab {
+pub fn open_game(moves: [Move], has_touch: Bool = false) -> BrowserTab {
   tab = open_blank_tab()
+  if has_touch { tab.add_touch_screen() }
   tab.set_frame_rate(2)
   tab.visit("/")
   if not moves.is_empty() { tab.store(:local, "week", json.encode(Saved { moves })) }

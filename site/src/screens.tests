@@ -24,11 +24,14 @@ fn holds(outer: BoundingBox, inner: BoundingBox) -> Bool {
 
 fn buttons(tab: BrowserTab) -> List<BoundingBox> { tab.bounding_boxes(css(".controls button")) }
 
+fn whole(screen: Screen) -> BoundingBox {
+  BoundingBox { x: 0.0, y: 0.0, width: F64(screen.0), height: F64(screen.1) }
+}
+
 fn expect_all_in_view(tab: BrowserTab, screen: Screen) {
-  whole = BoundingBox { x: 0.0, y: 0.0, width: F64(screen.0), height: F64(screen.1) }
   parts = tab.bounding_boxes(css(".clock, #tower, .strip, .dock p, .controls button"))
   expect parts.size == 9
-  for part in parts { expect holds(whole, part) }
+  for part in parts { expect holds(whole(screen), part) }
 }
 
 test "the clock, the window, the strip, the line and the buttons stay in view on the way to Uri" {
@@ -66,7 +69,7 @@ test "everything stays in view, and the five buttons keep still, on the way to a
   }
 
   expect tab.texts(role(:status)) == ["Tam says Uri is troubled, and goes to 7D 9:10–9:35."]
-  expect_all_readable(tab)
+  expect_all_readable(tab, screen)
 
   // A second line would make a button's name or price taller than this.
   for i, words in tab.bounding_boxes(css(".controls button > *")) {
@@ -119,22 +122,53 @@ fn washers_window(tab: BrowserTab) -> BoundingBox {
   BoundingBox { x: canvas.x + x, y: canvas.y + y, width, height }
 }
 
-fn expect_all_readable(tab: BrowserTab) {
+// Checks all that README.md promises of any screen, and returns where the washer's window is.
+fn expect_fit(tab: BrowserTab, screen: Screen) -> BoundingBox {
+  expect_all_in_view(tab, screen)
   glass = washers_window(tab)
-  expect holds(tab.bounding_box(css("#tower")), glass) and glass.width >= 200.0
+  expect holds(tab.bounding_box(css("#tower")), glass)
   parts = tab.bounding_boxes(css(".clock, .strip, .dock p, .controls button, aside")) + [glass]
   for i, part in parts { expect not parts[..i].any(other => other.overlaps(part)) }
 
   strip = tab.bounding_box(css(".strip"))
-  for panel in tab.bounding_boxes(css(".strip :is(.vignette, .unread)")) {
-    expect holds(strip, panel) and panel.width >= 110.0
-  }
+  for part in tab.bounding_boxes(css(".strip > *")) { expect holds(strip, part) }
+
+  tools = tab.bounding_boxes(css("main > header button"))
+  expect tools.size == 3 and tools.all(tool => holds(whole(screen), tool))
 
   // At any of the clock's sizes, a second line would make it taller than this.
   expect tab.bounding_box(css(".clock h2")).height < 35.0
-  for part in ["html", ".clock", ".controls", ".notebook"] {
-    expect not tab.overflows_horizontally(css(part))
+  expect not tab.overflows_horizontally(css("html, .clock, .controls, .notebook"))
+  glass
+}
+
+fn expect_all_readable(tab: BrowserTab, screen: Screen) {
+  expect expect_fit(tab, screen).width >= 200.0
+  for panel in tab.bounding_boxes(css(".strip :is(.vignette, .unread)")) {
+    expect panel.width >= 110.0
   }
+}
+
+const small_screens: List<Screen> = [
+  (533, 320), (568, 320), (540, 400), (667, 375), (740, 360), (320, 454), (375, 500),
+]
+
+test "a descent fits a small screen all the way to Uri, with a mouse or with touch" {
+  set_time_limit(120s)
+  (screen, has_touch) = (each(small_screens), each(false, true))
+  tab = open_game([], has_touch: has_touch)
+  tab.resize(screen.0, screen.1)
+  var at_first = List<BoundingBox>()
+  cat = "Write: The cat is safe in 11D"
+  for press in ["Column D", "Lower", "Linger", "Linger", "Lower", "Lower", "Lower", "Lower", cat] {
+    if has_touch { tab.tap(press) } else { tab.click(press) }
+    _ = expect_fit(tab, screen)
+    if at_first.is_empty() { at_first = buttons(tab) }
+    expect buttons(tab) == at_first
+  }
+
+  expect tab.is_visible("Monday 9:19")
+  expect tab.texts(role(:status)) == ["Uri has read it, and this story will end well!"]
 }
 
 const wednesday: List<Move> = two_secrets + rest_of_week(1) + [Move.drop(:e)]
@@ -172,8 +206,7 @@ test "on screens of many shapes, no part of a descent is cut off, covered, tiny 
   at_first = buttons(tab)
   for moves in hard_moments {
     tab.store(:local, "week", json.encode(Saved { moves }))
-    expect_all_in_view(tab, screen)
-    expect_all_readable(tab)
+    expect_all_readable(tab, screen)
     expect buttons(tab) == at_first
   }
 
@@ -203,7 +236,7 @@ test "both pictures and all of Tam's words fit the notebook, and the buttons kee
     expect buttons(tab) == at_first and not tab.overflows_horizontally(css(".notebook"))
   }
 
-  expect_all_readable(tab)
+  expect_all_readable(tab, screen)
   tab.scroll_by(css(".notebook"), 0.0, 1000.0)
   parts = tab.bounding_boxes(css(".leads canvas, .leads li > div, .hearsay p"))
   expect parts.size == 4 and not tab.overflows_horizontally(css(".hearsay p"))
