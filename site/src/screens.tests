@@ -1,11 +1,13 @@
 // What a descent shows on screens of several sizes.
 import json
+import random
 import test_tabs { BoundingBox, BrowserTab, TestColor, css, role, wait }
 import ./game { Saved }
 import ./paint/layout { close_up, pane, window_left, window_top }
 import ./playing {
-  at_lou, at_tam, click_all, full_notebook, lowers, open_game, rest_of_week, two_secrets,
+  at_lou, at_tam, click_all, full_notebook, lingers, lowers, open_game, rest_of_week, two_secrets,
 }
+import ./rules/drama { Plot }
 import ./rules/tower { Room }
 import ./rules/week { Move }
 
@@ -126,7 +128,7 @@ fn washers_window(tab: BrowserTab) -> BoundingBox {
 fn expect_fit(tab: BrowserTab, screen: Screen) -> BoundingBox {
   expect_all_in_view(tab, screen)
   glass = washers_window(tab)
-  expect holds(tab.bounding_box(css("#tower")), glass)
+  expect holds(tab.bounding_box(css("#tower")), glass) and glass.width >= 80.0
   parts = tab.bounding_boxes(css(".clock, .strip, .dock p, .controls button, aside")) + [glass]
   for i, part in parts { expect not parts[..i].any(other => other.overlaps(part)) }
 
@@ -138,7 +140,7 @@ fn expect_fit(tab: BrowserTab, screen: Screen) -> BoundingBox {
 
   // At any of the clock's sizes, a second line would make it taller than this.
   expect tab.bounding_box(css(".clock h2")).height < 35.0
-  expect not tab.overflows_horizontally(css("html, .clock, .controls, .notebook"))
+  expect not tab.overflows_horizontally(css("html, .clock, .strip h3, .controls, .notebook"))
   glass
 }
 
@@ -211,6 +213,56 @@ test "on screens of many shapes, no part of a descent is cut off, covered, tiny 
   }
 
   expect tab.has_text(role(:status), "Above you, Billie has read the soap on 3A!")
+}
+
+// In tower 756, this has three people read the soap above the seat in one minute.
+const longest_line: List<Move> = [Move.drop(:c)]
+  + lingers(2)
+  + lowers(4)
+  + lingers(2)
+  + lowers(6)
+  + lingers(7)
+  + [Move.go_home, :drop(:b)]
+  + lowers(3)
+  + lingers(2)
+  + [Move.work(:tap)]
+  + [Plot.flowers, :duet, :cat].flat_map(plot => [Move.work(:write(:secret(plot))), :work(:lower)])
+  + [Move.work(:write(:secret(:cat)))]
+
+// A layout is tightest at its edges, so these are the limits, and where style.css changes layout.
+const edge_screens: List<Screen> = [
+  (320, 454), (320, 704), (527, 454), (528, 454), (533, 320), (559, 479), (559, 480), (560, 559),
+  (1023, 560), (1024, 559), (1024, 560), (1280, 560), (3440, 320),
+]
+
+// Most of these are near the smallest that README.md allows, sideways or upright.
+fn draw_screen(edit rng: random.Rng) -> Screen {
+  (width, height) = if rng.below(2) == 0 { (533, 320) } else { (320, 454) }
+  (width + rng.below(1 + rng.below(900)), height + rng.below(1 + rng.below(500)))
+}
+
+test "a descent fits any screen from 533 by 320 or 320 by 454 up, with a mouse or with touch" {
+  set_time_limit(240s)
+  has_touch = each(false, true)
+  var rng = random.new(if has_touch { 1 } else { 2 })
+  tab = open_game([:drop(:d)], has_touch: has_touch)
+  saves = [
+    Saved { moves: wednesday + lowers(1) },
+    Saved { moves: full_notebook },
+    Saved { moves: at_lou + [Move.work(:tap), :work(:gossip)] },
+    Saved { tower: 756, moves: longest_line },
+  ]
+  for screen in edge_screens + List.filled_by(12, _ => draw_screen(edit rng)) {
+    tab.resize(screen.0, screen.1)
+    at_first = buttons(tab)
+    for saved in saves {
+      tab.store(:local, "week", json.encode(saved))
+      _ = expect_fit(tab, screen)
+      expect buttons(tab) == at_first
+    }
+  }
+
+  expect tab.texts(role(:status))[0].split_text("Above you").list().size == 4
 }
 
 test "the end of the notebook can be read without losing sight of the descent" {
