@@ -33,6 +33,11 @@ five buttons are all on screen, and none covers another. The buttons keep their 
 and time keep to one line. The notebook may need scrolling. On a phone it's below the buttons, or
 beside them if the phone is held sideways.
 
+That holds on any screen that's at least 533 by 320, or at least 320 by 454, with a mouse or with
+touch. A descent never scrolls sideways there, and the three buttons by the title are whole. The
+strip's panels may be under 110 pixels wide if the screen is under about 390 wide when it's upright,
+or under about 630 wide or 360 high when it's sideways.
+
 A message never names its reader. Look for the same thing in two strips, or for a face in a thought.
 Two of the six stories need an answer carried back. There are 999 towers, each cast from its number
 out of nine plots, and the week is saved in your browser as you go. On Friday evening, click a window
@@ -132,9 +137,10 @@ Friday's account. These are **only tested**.
 - That whoever leaves a room empty in front of you is named, and nobody else.
 - That the glass shows every wet note, and that you're told the last minute when one can be read.
 - That each secret has a picture in common with its reader's trouble.
-- That a descent fits at 667 by 375, 844 by 390, 940 by 700, 390 by 800, 1280 by 800 and six other
-  sizes, with the strip's panels at least 110 pixels wide. Those tests use a mouse, and REVIEWS.md
-  has small screens and touch screens where it doesn't fit.
+- That a descent fits, with a mouse and with touch, at about thirty sizes from the smallest up. Some
+  are where the layout changes, and some are drawn at random.
+- That the strip's panels are at least 110 pixels wide at 667 by 375, 844 by 390, 940 by 700, 390 by
+  800, 1280 by 800 and six other sizes, with a mouse.
 - The rest of the notebook and of Friday's account, such as which stories count as missed or only
   heard of, and their phone layout. Page tests read back the words and figures, and a few pixels of
   the drawing, such as a pin's color and the width of its name.

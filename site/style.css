@@ -29,7 +29,8 @@
   border-bottom: var(--outline);
 }
 
-h1 { margin: 0 auto 0 0; font-size: 1.35rem; font-weight: 700; white-space: nowrap }
+/* The buttons beside this are wider on a touch screen, and it wraps to make room for them. */
+h1 { margin: 0 auto 0 0; font-size: 1.35rem; font-weight: 700 }
 
 .stage { grid-area: stage; position: relative; border-right: var(--outline); outline: 0 }
 
@@ -120,6 +121,12 @@ aside section { display: grid; gap: 0.6rem }
 }
 
 .dock p { display: grid; place-items: center; min-height: 2.6em; font-size: 1rem; line-height: 1.3; text-align: center }
+
+/* On a small stage, a long line would otherwise reach up to the window. */
+@media (width < 80rem) and (height < 42rem) {
+  .dock { bottom: 0.5rem }
+  .dock p { font-size: 0.85rem }
+}
 
 .strip {
   top: 50%;
@@ -263,13 +270,16 @@ button.story {
 }
 
 /* On a small or short screen nothing lies over the canvas, as views/stage.stet knows. The stage's
-   height is fixed, so a long sentence takes its room from the canvas, and the buttons keep still. */
+   height is fixed, so a long sentence takes its room from the canvas, and the buttons keep still.
+   It's never taller than the screen below the header, and its words shrink if it's very narrow. */
 
 @media (width < 64rem) or (height < 35rem) {
   .descent .stage {
+    --header-height: calc(var(--control-height) + 0.4rem + 2px);
+    container-type: inline-size;
     display: grid;
     grid-template: "clock" "picture" minmax(0, 1fr) "strip" "line" "controls" / minmax(0, 1fr);
-    height: min(80vw + 13.5rem, max(72svh, 30rem));
+    height: min(80vw + 13.5rem, max(72svh, 30rem), 100svh - var(--header-height));
   }
 
   .picture { grid-area: picture }
@@ -289,13 +299,13 @@ button.story {
     font-size: 0.75rem;
 
     h2 { font-size: 1rem }
-    p { text-align: right }
+    p { line-height: 1.1; text-align: right }
     progress { grid-area: 2 / span 2 }
   }
 
   .strip {
     grid-area: strip;
-    grid-template-columns: repeat(3, minmax(0, 10rem));
+    grid-template-columns: repeat(3, minmax(0, clamp(7rem, 100svh - 24rem, 10rem)));
     place-content: center;
     gap: 0.3rem 0.6rem;
     padding-top: 0.3rem;
@@ -307,9 +317,10 @@ button.story {
   }
 
   .dock { display: contents }
-  .dock p { grid-area: line; min-height: 4.4em; padding: 0.2rem 0.8rem; font-size: 0.9rem }
+  .dock p { grid-area: line; min-height: 4.4em; padding: 0.2rem 0.8rem; font-size: min(0.9rem, 4.2cqi) }
   .controls { grid-area: controls; padding: 0 0.4rem 0.85rem }
-  .controls button { font-size: 0.85rem }
+  .controls button { font-size: min(0.85rem, 4cqi); white-space: nowrap }
+  .controls button small { font-size: min(0.75rem, 3.5cqi) }
 
   /* If there's room for the notebook, it scrolls by itself, so the stage stays in sight. */
   @media (height >= 44rem) {
@@ -320,8 +331,9 @@ button.story {
     }
   }
 
-  /* Sideways, the strip and the notebook go on either side of the window. */
-  @media (orientation: landscape) and (width >= 35rem) {
+  /* Sideways, the strip and the notebook go on either side of the window. So they do on a
+     narrower screen, if it's too short to stack them. */
+  @media (orientation: landscape) and (width >= 35rem), (width >= 33rem) and (height < 30rem) {
     .game.descent {
       display: grid;
       grid-template: "stage header" "stage side" minmax(0, 1fr) / minmax(0, 1fr) clamp(14rem, 32vw, 23rem);
@@ -349,10 +361,10 @@ button.story {
       padding: 0 0.6rem 0.3rem;
       border-top: 0;
 
-      h3 { font-size: 0.8rem; white-space: nowrap }
+      h3 { margin-inline: -0.5rem; font-size: min(0.8rem, 3.6cqi); white-space: nowrap }
     }
 
-    .dock p { padding-inline: 0.4rem; font-size: 0.85rem }
+    .dock p { padding-inline: 0.4rem; font-size: min(0.85rem, 4cqi) }
     .controls { padding: 0.3rem 0.5rem 0.5rem }
     .controls button { padding-block: 0.15rem }
 
