@@ -1,7 +1,7 @@
 import json
 import test_tabs { BrowserTab, TestColor, css, wait }
 import ../game { Saved }
-import ../paint/layout { pane, window_left, window_top }
+import ../paint/layout { pane, whole_tower, window_left, window_top }
 import ../playing {
   click_all, full_notebook, lingers, lowers, open_game, rest_of_week, rumor_of_uri, two_secrets,
 }
@@ -180,4 +180,66 @@ test "pointing to a story leaves only its own thread" {
   expect color_on_tower(tab, 1430.0, 606.0) == gold
   tab.hover(css(".story", showing: "Half a Duet"))
   expect color_on_tower(tab, 1430.0, 606.0) != gold
+}
+
+// Says where the middle of a window is on the morning's canvas.
+fn place_of(tab: BrowserTab, floor: Floor, column: Column) -> (F64, F64) {
+  canvas = tab.bounding_box(css("#tower"))
+  aspect = canvas.width / canvas.height
+  view = whole_tower(aspect).sees(aspect)
+  scale = canvas.height / view.height
+  (x, y) = (window_left(column) + pane.width / 2.0, window_top(floor) + pane.height / 2.0)
+  ((x - view.x) * scale, (y - view.y) * scale)
+}
+
+fn touch(tab: BrowserTab, floor: Floor, column: Column) {
+  (x, y) = place_of(tab, floor, column)
+  tab.finger_down(css("#tower"), x, y)
+  tab.finger_up()
+}
+
+// This looks for the foot of the outline, just below floor 1.
+fn outlined(tab: BrowserTab) -> List<Column> {
+  feet = Column.all.map(column => (window_left(column) + 160.0, window_top(1) + 240.0))
+  colors = colors_on_tower(tab, feet)
+  Column.all.filter(column => colors[Int(column)] == gold)
+}
+
+test "touching a pin or a column only aims at it, and the column's button still chooses" {
+  set_time_limit(120s)
+  tab = open_game(rumor_of_uri + [Move.go_home], has_touch: true)
+  tab.resize(667, 375, pixel_ratio: 3.0)
+  wait(3s)
+  touch(tab, 7, :d)
+  expect tab.is_visible("Tuesday morning")
+  touch(tab, 7, :d)
+  touch(tab, 7, :b)
+  expect tab.is_visible("Tuesday morning") and outlined(tab) == [:b]
+  expect tab.texts(css(".choices .next span")) == ["B"]
+  tab.reload()
+  expect tab.is_visible("Tuesday morning")
+  tab.tap("Column B")
+  expect tab.is_visible("Tuesday 9:02") and tab.name_of(css("#tower")).starts_with("Window 12B.")
+}
+
+test "one click of a mouse on a pin drops down its column, even just after a touch" {
+  set_time_limit(120s)
+  was_touched = each(false, true)
+  tab = open_game(rumor_of_uri + [Move.go_home], has_touch: was_touched)
+  tab.resize(667, 375)
+  wait(3s)
+  if was_touched { touch(tab, 7, :b) }
+  (x, y) = place_of(tab, 7, :d)
+  click_at(tab, x, y)
+  expect tab.is_visible("Tuesday 9:02") and tab.name_of(css("#tower")).starts_with("Window 12D.")
+}
+
+test "on Friday a finger zooms in on a window, and out again" {
+  tab = open_game(two_secrets + rest_of_week(4), has_touch: true)
+  wait(3s)
+  touch(tab, 7, :e)
+  expect tab.value("Zoom in on") == "7E"
+  wait(1s)
+  touch(tab, 7, :e)
+  expect tab.value("Zoom in on") == "all"
 }
