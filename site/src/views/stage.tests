@@ -1,4 +1,5 @@
 import json
+import random
 import test_tabs { BrowserTab, TestColor, css, wait }
 import ../game { Saved }
 import ../paint/layout { pane, whole_tower, window_left, window_top }
@@ -6,7 +7,7 @@ import ../playing {
   click_all, full_notebook, lingers, lowers, open_game, rest_of_week, rumor_of_uri, two_secrets,
 }
 import ../rules/casting { cast }
-import ../rules/tower { Column, Floor }
+import ../rules/tower { Column, Day, Floor }
 import ../rules/week { Move, Week }
 
 with test_tabs
@@ -220,6 +221,51 @@ test "touching a pin or a column only aims at it, and the column's button still 
   expect tab.is_visible("Tuesday morning")
   tab.tap("Column B")
   expect tab.is_visible("Tuesday 9:02") and tab.name_of(css("#tower")).starts_with("Window 12B.")
+}
+
+type Gesture = tap | double_tap | hold | slide | two_fingers | interrupted
+
+fn make_gesture(tab: BrowserTab, gesture: Gesture, x: F64, y: F64) {
+  tower = css("#tower")
+  tab.finger_down(tower, x, y)
+  match gesture {
+    :tap => {}
+    :double_tap => {
+      tab.finger_up()
+      tab.finger_down(tower, x, y)
+    }
+    :hold => wait(1s)
+    :slide => tab.finger_move(tower, x, y + 40.0)
+    :two_fingers => {
+      tab.finger_down(tower, x, y + 5.0, finger: 2)
+      tab.finger_up(finger: 2)
+    }
+    :interrupted => return tab.cancel_touch()
+  }
+
+  tab.finger_up()
+}
+
+test "whatever a finger does on any morning's tower, it aims at that column and makes no move" {
+  set_time_limit(120s)
+  (width, height) = each((667, 375), (390, 800), (1280, 800))
+  var rng = random.new(width), moves = List<Move>()
+  tab = open_game([], has_touch: true)
+  tab.resize(width, height)
+  for day in Day.all {
+    saved = json.encode(Saved { moves })
+    tab.store(:local, "week", saved)
+    wait(3s)
+    for gesture in rng.sample(Gesture.all, Gesture.all.size) {
+      column = Column.all[rng.below(5)]
+      (x, y) = place_of(tab, 1 + rng.below(12), column)
+      make_gesture(tab, gesture, x, y)
+      expect tab.stored(:local, "week") == saved and tab.is_visible("{day.title} morning")
+      expect tab.texts(css(".choices .next span")) == [column.letter]
+    }
+
+    moves += rumor_of_uri + [Move.go_home]
+  }
 }
 
 test "one click of a mouse on a pin drops down its column, even just after a touch" {
