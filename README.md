@@ -14,7 +14,9 @@ one has been tried only in Chromium.
 
 ## How to play
 
-Choose a column, by a click or with the keys A to E. You have from 9:00 until 10:00.
+Choose a column by its button, by a mouse click on the tower, or with the keys A to E. A finger on
+the morning's tower never costs you a minute or a day. It only moves the washer and the outline to
+that column, and lights its button. You have from 9:00 until 10:00.
 
 | Move | Key | Minutes | What it does |
 |-|-|-|-|
@@ -117,6 +119,7 @@ the page puts any of this into words and pictures. Nor do they rule out a crash 
 Friday's account. These are **only tested**.
 
 - That each button and key asks for the right move, and that a reload replays the same week.
+- That a finger on the morning's tower only aims, whether it taps, holds or slides.
 - That reading or scrolling the notebook makes no move, and that Escape or a move leaves it.
 - That neither a doubled Enter nor a press in a tab that's out of date loses a day or a week.
 - That a tower's number still means the same people. A test has a fingerprint of all 999 casts, and
@@ -168,6 +171,7 @@ listened to the sounds.
 - Once you've heard of someone, even a glance at them counts as a sighting, before or after.
 - If you've seen someone in the room of their rumor, only the rumor is pinned there. The notebook
   lists both.
+- A pen on the tower chooses a column, as a mouse does.
 - If another tab has played on without this one hearing, a press here only brings it up to date.
 - If the saved week can't be read, the page says so and offers a new one. The old text is kept in
   the browser, under "week.unread".

@@ -13,6 +13,9 @@ import ./friday
 
 var motion = Motion { camera: layout.whole_tower(1.0) }
 
+// This is noted as a press begins, since not every browser's click says that a finger made it.
+var is_finger = false
+
 live description = match closest_shot() {
   some(near) => "Window {near.room.label()}. {near.description()}"
   none => "The whole tower"
@@ -26,6 +29,7 @@ pub view Stage() {
       role="img"
       aria-label={@description}
       class.choosing={game.week.seat() is none}
+      on.pointerdown={press(event)}
       on.mount={await animate(element)}
     ></canvas>
   </div>
@@ -47,11 +51,17 @@ fn hover(event: PointerEvent) {
   if layout.column_at(point_under(event).0) is some(column) { game.aim_at(column) }
 }
 
+// A column is narrower than a fingertip on a phone, so a finger only aims.
+fn press(event: PointerEvent) {
+  @is_finger = event.touch
+  if event.touch and game.week.seat() is none { hover(event) }
+}
+
 fn click(event: PointerEvent) {
   (x, y) = point_under(event)
   if game.week.is_over {
     friday.toggle_zoom(layout.room_at(x, y))
-  } else if layout.column_at(x) is some(column) {
+  } else if not event.touch and not @is_finger and layout.column_at(x) is some(column) {
     game.play(:drop(column))
   }
 }
