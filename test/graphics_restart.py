@@ -50,13 +50,14 @@ class Tab:
             text, self.unread = self.unread.split(b"\0", 1)
             reply = json.loads(text)
             if reply.get("id") == self.last_id:
-                return reply["result"]
+                return reply.get("result") or reply
 
     def run(self, script):
+        """Gives a script's value, or None if the page was replaced while it ran."""
         reply = self.call("Runtime.evaluate", expression=script, returnByValue=True,
                           awaitPromise=True)
         assert "exceptionDetails" not in reply, reply
-        return reply["result"].get("value")
+        return reply.get("result", {}).get("value")
 
     def wait_for(self, script):
         assert becomes_true(lambda: self.run(script)), script
@@ -119,6 +120,44 @@ def the_clues_come_back_twice(tab):
         assert tab.run("document.querySelector('.clock h2').textContent") == "Monday 9:21"
 
 
+def expect_every_canvas_back(tab, at_least):
+    before = tab.pictures()
+    assert len(before) >= at_least
+    tab.restart_graphics()
+    expect_pictures(tab, before)
+
+
+def the_morning_comes_back(tab):
+    tab.open_game(AT_TAM + work("lower lower tap") + ["go_home"])
+    expect_every_canvas_back(tab, at_least=5)
+
+
+def friday_and_an_open_story_come_back(tab):
+    tab.open_game(AT_TAM + ["go_home"] + [{"drop": "a"}, "go_home"] * 4)
+    tab.run("document.querySelector('.story').click()")
+    tab.wait_for("document.querySelector('.chapters canvas') != null")
+    expect_every_canvas_back(tab, at_least=13)
+
+
+def a_move_during_the_restart_is_drawn(tab):
+    tab.open_game(AT_TAM + work("lower lower"))
+    expected = tab.pictures()
+    tab.open_game(AT_TAM + work("lower"))
+    tab.run("""addEventListener('contextlost', () => {
+      document.querySelector('[aria-label=Lower]').click()
+    }, { capture: true, once: true })""")
+    tab.restart_graphics()
+    expect_pictures(tab, expected)
+
+
+TESTS = [
+    the_morning_comes_back,
+    friday_and_an_open_story_come_back,
+    a_move_during_the_restart_is_drawn,
+    the_clues_come_back_twice,
+]
+
+
 def main():
     signal.signal(signal.SIGALRM, lambda *_: sys.exit("This took too long."))
     signal.alarm(300)
@@ -127,7 +166,7 @@ def main():
     threading.Thread(target=server.serve_forever, daemon=True).start()
 
     # Chromium may give up if its graphics crash too often, so each test has a new one.
-    for test in [the_clues_come_back_twice]:
+    for test in TESTS:
         with tempfile.TemporaryDirectory(ignore_cleanup_errors=True) as profile:
             tab = Tab(f"http://127.0.0.1:{server.server_port}/", profile)
             try:
