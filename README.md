@@ -40,6 +40,8 @@ touch. A descent never scrolls sideways there, and the three buttons by the titl
 strip's panels may be under 110 pixels wide if the screen is under about 390 wide when it's upright,
 or under about 630 wide or 360 high when it's sideways.
 
+If the browser restarts its graphics, every picture comes back as it was, without a move or a reload.
+
 A message never names its reader. Look for the same thing in two strips, or for a face in a thought.
 Two of the six stories need an answer carried back. There are 999 towers, each cast from its number
 out of nine plots, and the week is saved in your browser as you go. On Friday evening, click a window
@@ -144,6 +146,8 @@ Friday's account. These are **only tested**.
   are where the layout changes, and some are drawn at random.
 - That the strip's panels are at least 110 pixels wide at 667 by 375, 844 by 390, 940 by 700, 390 by
   800, 1280 by 800 and six other sizes, with a mouse.
+- That every picture comes back after a restart of the graphics, in the morning, in a descent and on
+  Friday. test/graphics_restart.py does that to a real Chromium, and needs Python 3.10 or later.
 - The rest of the notebook and of Friday's account, such as which stories count as missed or only
   heard of, and their phone layout. Page tests read back the words and figures, and a few pixels of
   the drawing, such as a pin's color and the width of its name.
