@@ -1,5 +1,5 @@
-import test_tabs { css, wait }
-import ../playing { lowers, note_for_uri, open_game, rest_of_week, two_secrets }
+import test_tabs { BrowserTab, css, wait }
+import ../playing { lingers, lowers, note_for_uri, open_game, rest_of_week, two_secrets }
 import ../rules/casting { perfect_moves }
 import ../rules/tower { Column, rooms_down }
 import ../rules/week { Move }
@@ -31,6 +31,29 @@ test "Friday says how far each story got" {
     "Only glimpsed",
     "You knew, but never told",
   ]
+}
+
+// This writes the cat on 7D at 9:37, two minutes after Uri has left.
+const too_late = two_secrets + lowers(4) + lingers(7) + [Move.work(:write(:secret(:cat)))]
+
+fn verdicts_on_cat_and_ring(tab: BrowserTab) -> List<Text> {
+  verdicts = tab.texts(css(".story small"))
+  [verdicts[2], verdicts[5]]
+}
+
+test "a secret that was written too late isn't called untold" {
+  expect open_game(too_late).is_visible("Monday 9:37")
+  tab = open_game(too_late + rest_of_week(4))
+  expect verdicts_on_cat_and_ring(tab) == ["Written, but never arrived", "You knew, but never told"]
+  expect tab.is_visible("0 of 6 stories mended")
+  tab.click(css(".story", showing: "The Stowaway"))
+  expect tab.is_visible("Emeka has named the cat Invoice. Uri still puts out the bowl.")
+}
+
+test "a secret counts as written on any window, and a second try can still mend its story" {
+  notes = [Move.work(:write(:secret(:ring))), :work(:write(:secret(:cat)))]
+  tab = open_game(too_late + [Move.go_home, :drop(:a)] + lowers(11) + notes + rest_of_week(3))
+  expect verdicts_on_cat_and_ring(tab) == ["Mended", "Written, but never arrived"]
 }
 
 test "a note that's read after Friday's shift is reported" {
