@@ -17,6 +17,12 @@ pub data Story { key plot: Plot, outcome: Outcome, chapters: List<Chapter>, thre
 pub fn stories_of(week: Week) -> List<Story> {
   claim every story in result { (story.outcome == :mended) == week.ends_well(story.plot) }
 
+  // "Never told" is said of a secret that was witnessed and never written, and of no other.
+  claim every story in result {
+    (story.outcome == :undelivered)
+      == (week.log.has_witnessed(:secret(story.plot)) and not wrote_secret(week, story.plot))
+  }
+
   // Friday leaves out no story, however little of it was seen, and makes none up.
   claim every occupant in week.occupants {
     if occupant.person.part is :keeper(plot) {
@@ -34,6 +40,10 @@ pub fn stories_of(week: Week) -> List<Story> {
     chapters: chapters_of(week, plot),
     threads: plot.news().filter(news => has_come_up(week, news)).map(news => thread_of(week, news)),
   })
+}
+
+spec fn wrote_secret(week: Week, plot: Plot) -> Bool {
+  any stop in week.log.stops { stop.deed == :write(:secret(plot)) }
 }
 
 fn outcome_of(week: Week, plot: Plot) -> Outcome {
