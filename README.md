@@ -47,6 +47,9 @@ Two of the six stories need an answer carried back. There are 999 towers, each c
 out of nine plots, and the week is saved in your browser as you go. On Friday evening, click a window
 or pick it from the list to see it close up.
 
+If a story's secret was never read, Friday's verdict is "Written, but never arrived" if you wrote it
+at least once, on any window. It's "You knew, but never told" if you witnessed it and never wrote it.
+
 ## Gossip
 
 You can gossip when a bystander is at your window, you've watched all three panels of that person's
@@ -105,6 +108,9 @@ are.
   been read, and its answer too if it has one.
 - **Friday's account has every story in the tower,** however little you saw of it, and no other. It
   calls a story mended just when it is.
+- **Friday doesn't mistake what you wrote.** A story gets the "never told" verdict just when you
+  witnessed its secret and never wrote it, and the "Written" one just when you wrote it and it was
+  never read. The wording of each verdict is only tested.
 - **A rumor is about the right person, and is true as it's told.** The person is chosen as Gossip
   above says. The rumor gives their real errand, and rightly says whether they have a secret or are
   troubled. You hear nothing new only when there's nobody left to tell of.

@@ -5,7 +5,9 @@ import ./people { Errand, Plan }
 import ./tower { Room }
 import ./week { Week }
 
-pub type Outcome = mended | half_mended | undelivered | glimpsed | heard_of | missed
+// A secret that nobody has read is `written` if it was ever in the soap, and `undelivered` if it
+// was only witnessed.
+pub type Outcome = mended | half_mended | written | undelivered | glimpsed | heard_of | missed
 
 pub data Chapter { errand: Errand, sight: Sight }
 
@@ -21,6 +23,12 @@ pub fn stories_of(week: Week) -> List<Story> {
   claim every story in result {
     (story.outcome == :undelivered)
       == (week.log.has_witnessed(:secret(story.plot)) and not wrote_secret(week, story.plot))
+  }
+
+  // "Written" is said of a secret that was written and never read, and of no other.
+  claim every story in result {
+    (story.outcome == :written)
+      == (wrote_secret(week, story.plot) and not week.is_delivered(:secret(story.plot)))
   }
 
   // Friday leaves out no story, however little of it was seen, and makes none up.
@@ -49,6 +57,7 @@ spec fn wrote_secret(week: Week, plot: Plot) -> Bool {
 fn outcome_of(week: Week, plot: Plot) -> Outcome {
   if week.ends_well(plot) { return :mended }
   if week.is_delivered(:secret(plot)) { return :half_mended }
+  if week.notes.any(note => note.news == :secret(plot)) { return :written }
   if week.log.has_witnessed(:secret(plot)) { return :undelivered }
   seen = week.log.stops.filter_map(stop => stop.sight)
   if seen.any(sight => week.occupants[sight.who].person.part.plot() == plot) {

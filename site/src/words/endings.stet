@@ -18,6 +18,7 @@ pub table title(plot: Plot) -> Str {
 pub table verdict(outcome: Outcome) -> Str {
   :mended      => "Mended"
   :half_mended => "One message short"
+  :written     => "Written, but never arrived"
   :undelivered => "You knew, but never told"
   :glimpsed    => "Only glimpsed"
   :heard_of    => "Only heard of"
