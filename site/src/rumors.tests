@@ -223,3 +223,26 @@ test "two days down column D tell of all twelve people, and then there's nothing
   expect tab.is_visible("Nico in 2D") and tab.is_disabled("Gossip")
   expect tab.count(css(".leads li")) == 12
 }
+
+test "a sighting in the room of a rumor loses its mark when the rumor does" {
+  tab = open_game(rumor_of_uri + lowers(2) + [Move.go_home, :drop(:d)] + lingers(11))
+  expect tab.is_visible("Tuesday 9:24")
+  expect entry(tab, "Uri") == ["7D 9:10–9:35 below", "7D seen 9:17 below", tam_says]
+  tab.click("Linger")
+  expect tab.is_visible("Tuesday 9:26")
+  expect entry(tab, "Uri") == ["7D 9:10–9:35", "7D seen 9:17", tam_says]
+}
+
+test "a sighting with no rumor keeps its mark for as long as its room can be reached" {
+  tuesday = [Move.go_home, :drop(:d)] + lingers(16)
+  tab = open_game([Move.drop(:d)] + lowers(5) + lingers(2) + tuesday)
+  expect tab.is_visible("Tuesday 9:34") and entry(tab, "Uri") == ["7D seen 9:16 below"]
+}
+
+test "an entry whose marks have gone no longer comes first" {
+  tab = open_game(rumor_of_uri + lowers(2) + [Move.go_home, :drop(:e), :work(:tap), :go_home])
+  press_all(tab, "d l l l l l l l l l l l")
+  expect tab.texts(css(".leads strong")) == ["Uri", "Casey"]
+  tab.press("l")
+  expect tab.texts(css(".leads strong")) == ["Casey", "Uri"]
+}
