@@ -58,6 +58,7 @@ pub fn leads(week: Week) -> List<Lead> {
   claim every lead in result { has_no_false_rumor(lead, week.occupants) }
   claim every lead in result { has_only_true_gossip(lead, week) }
   claim every lead in result { has_lost_no_gossip(lead, week) }
+  claim every lead in result { marks_follow_the_rumor(lead, week) }
 
   var found = List<Lead>()
   for who in 0..week.occupants.size {
@@ -104,6 +105,25 @@ spec fn has_lost_no_gossip(lead: Lead, week: Week) -> Bool {
       lead.gossip is not none or week.occupants[lead.who].reading is not none
     }
   }
+}
+
+// Whatever an entry says of its rumor's room is marked just when the seat can get down there before
+// the errand ends. So no mark sends the washer to a room that the rumor says has been left.
+spec fn marks_follow_the_rumor(lead: Lead, week: Week) -> Bool {
+  every rumor in lead.whereabouts {
+    every place in lead.whereabouts {
+      if rumor.presence is :rumored(errand) and place.room == rumor.room {
+        is_ahead(week, place) == can_get_to(place.room, errand.until, week)
+      }
+    }
+  }
+}
+
+spec fn can_get_to(room: Room, before: Minute, week: Week) -> Bool {
+  week.seat() is some(seat)
+    and seat.room.column == room.column
+    and seat.room.floor > room.floor
+    and seat.minute + 2 * (seat.room.floor - room.floor) < before
 }
 
 fn lead_on(week: Week, who: Size) -> Lead? {
