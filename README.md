@@ -65,6 +65,9 @@ the line invites you to, or says why you can't.
 - **Hearsay isn't witnessing.** It turns no panel, gives you nothing to write, and changes no plans.
 - **In the notebook** they join People to watch. The errand is under their name, beside your own
   sightings, until their diary replaces both. The whisper is their picture until you've seen them.
+- **"Below"** marks a place that you can still get down to today, before its hours are over. A
+  sighting in the room of its entry's rumor is marked just when the rumor is. Marked entries come
+  first.
 - **At the foot of their entry** are the bystander's words, as the line gave them, and the whisper,
   unless it's still the entry's own picture. They stay after a sighting or a tap, and go when the
   entry does. They go sooner only if that person reads your news. That changes their plans, and
@@ -121,6 +124,9 @@ are.
 - **While someone is in People to watch, a sighting or a tap never takes their gossip away.** It
   stays unless they read your news. That they're listed at all, and stay listed after a sighting or
   a tap, is only tested.
+- **"Below" never outlasts a rumor that's listed.** The rumor, and its entry's sighting in the same
+  room, are marked just when you can get down there before the errand ends. The other marks and the
+  order of the entries are only tested.
 
 The proofs don't cover how a tower is filled with people, how the week is saved and loaded, or how
 the page puts any of this into words and pictures. Nor do they rule out a crash in the notebook or in

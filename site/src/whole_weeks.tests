@@ -6,7 +6,7 @@ import ./comic/shot { Acting, Shot, beats_shown, shot_at, shot_of, shot_of_lead 
 import ./paint/pins { pinned_places }
 import ./rules/casting { TowerNumber, cast }
 import ./rules/logbook { Deed }
-import ./rules/notebook { carried_news, is_ahead, leads }
+import ./rules/notebook { carried_news, is_marked, leads }
 import ./rules/stories { stories_of }
 import ./rules/tower { Column }
 import ./rules/week { Move, Week }
@@ -323,7 +323,8 @@ test "weeks with gossip have the rumors, leads, pins and outcomes that they alwa
       for lead in leads(week) {
         hash.add(lead.person.name + shot_of_lead(week, lead).description())
         for place in lead.whereabouts {
-          hash.add("{place.room.label()} {when_there(place.presence)} {is_ahead(week, place)}")
+          is_below = is_marked(week, lead, place)
+          hash.add("{place.room.label()} {when_there(place.presence)} {is_below}")
         }
 
         for pin in pinned_places(lead) {
@@ -338,5 +339,5 @@ test "weeks with gossip have the rumors, leads, pins and outcomes that they alwa
     }, gossips: true)
   }
 
-  expect codec.hex(hash.digest()[..8]) == "e904462f4e037263"
+  expect codec.hex(hash.digest()[..8]) == "5818c5848880e5f2"
 }

@@ -113,7 +113,7 @@ spec fn marks_follow_the_rumor(lead: Lead, week: Week) -> Bool {
   every rumor in lead.whereabouts {
     every place in lead.whereabouts {
       if rumor.presence is :rumored(errand) and place.room == rumor.room {
-        is_ahead(week, place) == can_get_to(place.room, errand.until, week)
+        is_marked(week, lead, place) == can_get_to(place.room, errand.until, week)
       }
     }
   }
@@ -185,9 +185,18 @@ fn from_sightings(stops: [Stop]) -> List<Whereabouts> {
   latest.map((room, minute) => Whereabouts { room, presence: :seen_at(minute) })
 }
 
+// Says whether one of an entry's places is marked "below". A sighting doesn't say when its person
+// leaves, but a rumor of the same room does.
+pub fn is_marked(week: Week, lead: Lead, place: Whereabouts) -> Bool {
+  rumor = lead.whereabouts.first_where(
+    other => other.presence is :rumored(_) and other.room == place.room
+  )
+  is_ahead(week, rumor else place)
+}
+
 // Says whether the seat can still get down to a place today, before the errand or the shift is
 // over.
-pub fn is_ahead(week: Week, place: Whereabouts) -> Bool {
+fn is_ahead(week: Week, place: Whereabouts) -> Bool {
   seat = week.seat() else return false
   floors = seat.room.floor - place.room.floor
   if place.room.column != seat.room.column or floors <= 0 { return false }

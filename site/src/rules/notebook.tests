@@ -64,3 +64,17 @@ test "a rumored errand is ahead only if it can be reached before it ends" {
   place = Whereabouts { room: errand.room, presence: :rumored(errand) }
   expect is_ahead(week_with_news(), place) == (errand.until == 11)
 }
+
+test "a rumor that's over takes the mark off a sighting in its own room, and in no other" {
+  errand = Errand { room: room(10, :a), from: 0, until: 10 }
+  whereabouts: List<Whereabouts> = [
+    Whereabouts { room: errand.room, presence: :rumored(errand) },
+    Whereabouts { room: errand.room, presence: :seen_at(5) },
+    Whereabouts { room: room(3, :a), presence: :seen_at(30) },
+  ]
+  var week = sample_week()
+  week.play(:drop(:a))
+  work(edit week, [:tap, :tap, :tap, :tap])
+  lead = Lead { ..leads(week)[0], whereabouts }
+  expect lead.whereabouts.map(place => is_marked(week, lead, place)) == [false, false, true]
+}

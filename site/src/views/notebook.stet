@@ -3,7 +3,7 @@ import ../comic/shot { shot_at, shot_of, shot_of_lead }
 import ../game
 import ../rules/drama { panels_per_scene }
 import ../rules/logbook { Deed }
-import ../rules/notebook { Lead, Witnessed, carried_news, is_ahead }
+import ../rules/notebook { Lead, Witnessed, carried_news, is_marked }
 import ../words/messages { message }
 import ../words/narration { about_gossip, when_there }
 import ./vignette { Vignette }
@@ -68,8 +68,9 @@ view NewsEntry(item: Witnessed) {
 
 view LeadList() {
   // Those who can still be reached today come first.
-  live listed =
-    game.leads.sorted_by(lead => not lead.whereabouts.any(place => is_ahead(game.week, place)))
+  live listed = game.leads.sorted_by(
+    lead => not lead.whereabouts.any(place => is_marked(game.week, lead, place))
+  )
 
   <section class="leads">
     <h3>"People to watch"</h3>
@@ -93,7 +94,7 @@ view LeadEntry(lead: Lead) {
         <p>
           <b>{place.room.label()}</b>
           " {when_there(place.presence)}"
-          if is_ahead(game.week, place) { " " <mark>"below"</mark> }
+          if is_marked(game.week, lead, place) { " " <mark>"below"</mark> }
         </p>
       }
     </div>
