@@ -173,6 +173,11 @@ listened to the sounds.
   Friday's shift.
 - Someone who leaves in the minute that a note is finished doesn't read it then.
 - A killed browser may lose its last minute of moves.
+- Gossip goes once its person reads your news, even if their entry stays.
+- "Has read it" needn't say which note, since the strip shows it.
+- The notice that nothing can be saved may cover the buttons until it's dismissed.
+- The letter keys need a Latin keyboard.
+- Small pictures needn't be redrawn when the pixel density changes.
 
 ## Where the brief was silent
 

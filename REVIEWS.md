@@ -1,5 +1,8 @@
 # Reviews
 
+The three bugs below have since been fixed, and the owner has settled each of the questions. README.md
+says what holds today.
+
 ## 2027-01-08, at db2cbc8
 
 No fault was found in the rules or the saved week. There are two bugs in the layout, on small screens.
