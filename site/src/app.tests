@@ -1,7 +1,8 @@
-import json
 import test_tabs { css, wait }
 import ./rules/tower { Day }
-import ./playing { note_for_uri, open_game, rest_of_week, two_secrets }
+import ./playing {
+  note_for_uri, open_game, press_all, rest_of_week, store_save, stored_save, two_secrets,
+}
 
 with test_tabs
 
@@ -30,13 +31,13 @@ test "a doubled Enter, on any control, neither erases the week nor cuts a day sh
   moves = each(two_secrets, two_secrets + rest_of_week(0), two_secrets + rest_of_week(4))
   tab = open_game(moves)
   for control in 1..=tab.count(css("button:enabled, select, .notebook")) {
-    tab.store(:local, "week", json.encode(game.Saved { moves }))
+    store_save(tab, game.Saved { moves })
     tab.reload()
     for _ in 0..control { tab.press("tab") }
     expect tab.count(css("button:focus, select:focus, .notebook:focus")) == 1
-    for _ in 0..2 { tab.press("enter") }
+    press_all(tab, "enter enter")
 
-    saved = json.decode<game.Saved>(tab.stored(:local, "week") else panic("nothing is saved"))
+    saved = stored_save(tab)
     expect saved.moves.size >= moves.size and saved.moves[..moves.size] == moves
     expect not saved.moves[moves.size..].has(:go_home)
   }

@@ -1,5 +1,8 @@
 import test_tabs { css, role }
-import ./playing { click_all, lowers, open_game, rest_of_week, two_secrets }
+import ./playing {
+  click_all, go_home, lowers, open_game, rest_of_week, store_save, store_save_text, stored_save,
+  two_secrets,
+}
 
 with test_tabs
 
@@ -22,7 +25,7 @@ const old_save = """
 
 test "a week that the first version saved opens at the same window, among the same people" {
   tab = open_game([])
-  tab.store(:local, "week", old_save)
+  store_save_text(tab, old_save)
   tab.reload()
   expect tab.is_visible("Tuesday 9:08") and tab.is_visible("Amal in 11E")
   expect tab.is_visible("Amal has read it, and this story will end well!")
@@ -30,7 +33,7 @@ test "a week that the first version saved opens at the same window, among the sa
 
 test "the rest of a week that the first version saved can have gossip" {
   tab = open_game([])
-  tab.store(:local, "week", old_save)
+  store_save_text(tab, old_save)
   tab.reload()
   click_all(tab, ["Lower", "Linger", "Linger", "Gossip"])
   tab.reload()
@@ -47,7 +50,7 @@ const save_with_gossip = """
 
 test "a week that was saved when a tap still wiped out gossip gets it back" {
   tab = open_game([])
-  tab.store(:local, "week", save_with_gossip)
+  store_save_text(tab, save_with_gossip)
   tab.reload()
   expect tab.is_visible("Tuesday morning")
   expect tab.texts(css(".hearsay p")) == ["Tam says Uri is troubled, and goes to 7D 9:10–9:35."]
@@ -62,7 +65,7 @@ const lost_week = "Your saved week couldn't be read. Choosing a column starts a 
 
 test "a save that can't be read gives a new week, and the player is told why" {
   tab = open_game([:drop(:a)])
-  tab.store(:local, "week", `{"tower": 0, "moves": []}`)
+  store_save_text(tab, `{"tower": 0, "moves": []}`)
   tab.reload()
   expect tab.is_visible("Monday morning")
   expect tab.texts(role(:alert)) == [lost_week]
@@ -78,20 +81,21 @@ test "the page says so just when it can't resume the saved week, and keeps a cop
   )
   tab = open_game([])
   expect tab.texts(role(:alert)).is_empty()
-  tab.store(:local, "week", old_save)
+  store_save_text(tab, old_save)
   expect tab.texts(role(:alert)).is_empty()
-  tab.store(:local, "week", damaged)
+  store_save_text(tab, damaged)
   tab.reload()
   expect tab.texts(role(:alert)) == [lost_week]
 
-  click_all(tab, ["Column A", "Go home", "End the day"])
+  tab.click("Column A")
+  go_home(tab)
   expect tab.is_visible("Tuesday morning") and tab.texts(role(:alert)).is_empty()
   expect tab.stored(:local, "week.unread") == damaged
 }
 
 test "a tab that's open when its save is damaged plays on, and mends the save" {
   tab = open_game([:drop(:a), :go_home])
-  tab.store(:local, "week", "soap")
+  store_save_text(tab, "soap")
   expect tab.is_visible("Tuesday morning") and tab.texts(role(:alert)).is_empty()
   tab.click("Column B")
   tab.reload()
@@ -109,7 +113,7 @@ test "going home in a tab that slept through Monday's end doesn't throw away Tue
   monday = [Move.drop(:a)] + lowers(11)
   tab = open_game(monday)
   newer = Saved { moves: monday + [:go_home, :drop(:d)] }
-  tab.store(:local, "week", json.encode(newer), is_heard: false)
+  store_save(tab, newer, is_heard: false)
   tab.click("Go home")
   expect tab.is_visible("Tuesday 9:02")
 }
@@ -127,11 +131,11 @@ const ways_to_save: List<(List<Move>, List<Text>)> = [
 test "no press changes a week that its tab hasn't shown, and the tab catches up instead" {
   set_time_limit(120s)
   (shown, presses) = each(ways_to_save)
-  newer = json.encode(each(Saved { moves: [:drop(:b)] }, Saved { tower: 1, moves: shown }))
+  newer = each(Saved { moves: [:drop(:b)] }, Saved { tower: 1, moves: shown })
   tab = open_game(shown)
-  tab.store(:local, "week", newer, is_heard: false)
+  store_save(tab, newer, is_heard: false)
   for press in presses { tab.click(press) }
-  expect tab.stored(:local, "week") == newer
+  expect stored_save(tab) == newer
 
   caught_up = tab.texts(css(".stage, aside"))
   tab.reload()

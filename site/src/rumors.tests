@@ -1,13 +1,9 @@
 // Weeks of gossip in the first tower, as the page shows them.
 import test_tabs { BrowserTab, css, role }
-import ./playing { at_lou, lingers, lowers, open_game, rumor_of_uri }
+import ./playing { at_lou, go_home, lingers, lowers, open_game, press_all, rumor_of_uri }
 import ./rules/week { Move }
 
 with test_tabs
-
-fn press_all(tab: BrowserTab, keys: Str) {
-  for key in keys.words() { tab.press(key) }
-}
 
 fn time_and_line(tab: BrowserTab) -> Text { tab.texts(css(".clock h2, .dock p")).join(": ") }
 
@@ -30,11 +26,6 @@ fn pictures(tab: BrowserTab, name: Str) -> List<Text> {
   row = row_of(tab, name) else return []
   canvases = [css("{row} > canvas"), css("{row} .hearsay canvas")]
   canvases.filter(canvas => tab.count(canvas) > 0).map(canvas => tab.name_of(canvas))
-}
-
-fn go_home(tab: BrowserTab) {
-  tab.press("h")
-  tab.click("End the day")
 }
 
 const tam_says = "Tam says Uri is troubled, and goes to 7D 9:10–9:35."

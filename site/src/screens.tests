@@ -1,11 +1,11 @@
 // What a descent shows on screens of several sizes.
-import json
 import random
 import test_tabs { BoundingBox, BrowserTab, TestColor, css, role, wait }
 import ./game { Saved }
 import ./paint/layout { close_up, pane, window_left, window_top }
 import ./playing {
-  at_lou, at_tam, click_all, full_notebook, lingers, lowers, open_game, rest_of_week, two_secrets,
+  at_lou, at_tam, full_notebook, go_home, lingers, lowers, open_game, rest_of_week, store_save,
+  two_secrets,
 }
 import ./rules/drama { Plot }
 import ./rules/tower { Room }
@@ -92,7 +92,7 @@ test "Wednesday's time keeps to one line, and the buttons keep still as someone 
   tab.resize(screen.0, screen.1)
   one_line = tab.bounding_box(css(".clock h2")).height
   for column in ["a", "e"] {
-    click_all(tab, ["Go home", "End the day"])
+    go_home(tab)
     tab.press(column)
   }
 
@@ -177,12 +177,12 @@ const wednesday: List<Move> = two_secrets + rest_of_week(1) + [Move.drop(:e)]
 
 const long_line: List<Move> = [Move.drop(:a)]
   + lowers(5)
-  + List.filled(6, Move.work(:linger))
+  + lingers(6)
   + [Move.go_home, :drop(:a)]
   + lowers(9)
   + [Move.work(:write(:secret(:job)))]
   + lowers(2)
-  + List.filled(3, Move.work(:linger))
+  + lingers(3)
   + [Move.work(:tap), :work(:tap)]
 
 // These have a whole strip, an empty room, the widest time, a full notebook and two lines of
@@ -190,7 +190,7 @@ const long_line: List<Move> = [Move.drop(:a)]
 const hard_moments: List<List<Move>> = [
   two_secrets,
   wednesday + lowers(1),
-  wednesday + List.filled(29, Move.work(:linger)),
+  wednesday + lingers(29),
   full_notebook,
   at_lou + [Move.work(:tap), :work(:gossip)],
   long_line,
@@ -207,7 +207,7 @@ test "on screens of many shapes, no part of a descent is cut off, covered, tiny 
   tab.resize(screen.0, screen.1)
   at_first = buttons(tab)
   for moves in hard_moments {
-    tab.store(:local, "week", json.encode(Saved { moves }))
+    store_save(tab, Saved { moves })
     expect_all_readable(tab, screen)
     expect buttons(tab) == at_first
   }
@@ -256,7 +256,7 @@ test "a descent fits any screen from 533 by 320 or 320 by 454 up, with a mouse o
     tab.resize(screen.0, screen.1)
     at_first = buttons(tab)
     for saved in saves {
-      tab.store(:local, "week", json.encode(saved))
+      store_save(tab, saved)
       _ = expect_fit(tab, screen)
       expect buttons(tab) == at_first
     }

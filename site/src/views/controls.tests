@@ -1,5 +1,5 @@
 import test_tabs { css }
-import ../playing { at_tam, click_all, open_game }
+import ../playing { at_tam, go_home, lingers, lowers, open_game, taps }
 import ../rules/week { Move }
 
 with test_tabs
@@ -31,7 +31,7 @@ test "going home early asks first, and can be called off" {
   expect tab.is_visible("You'd slide past 10 windows without looking in.")
   tab.press("escape")
   expect tab.is_visible("Monday 9:04")
-  click_all(tab, ["Go home", "End the day"])
+  go_home(tab)
   expect tab.is_visible("Tuesday morning")
   expect tab.texts(css(".choices small")) == ["new", "Mon", "new", "new", "new"]
 }
@@ -40,27 +40,28 @@ test "an answer left waiting doesn't end a day that another tab began" {
   tab = open_game([:drop(:b)])
   tab.click("Go home")
   other = open_game([])
-  click_all(other, ["Go home", "End the day", "Column A"])
+  go_home(other)
+  other.click("Column A")
   tab.click("End the day")
   expect tab.is_visible("Tuesday 9:02") and other.is_visible("Tuesday 9:02")
 }
 
 test "the first floor is the last, and going home from it needs no question" {
-  tab = open_game([Move.drop(:a)] + List.filled(11, Move.work(:lower)))
+  tab = open_game([Move.drop(:a)] + lowers(11))
   expect tab.is_disabled("Lower") and tab.is_visible("36 min left")
   tab.click("Go home")
   expect tab.is_visible("Tuesday morning")
 }
 
 test "with a minute left, there's time only to tap" {
-  tab = open_game([Move.drop(:a)] + List.filled(57, Move.work(:tap)))
+  tab = open_game([Move.drop(:a)] + taps(57))
   expect tab.is_disabled("Lower") and tab.is_disabled("Linger")
   tab.click("Tap")
   expect tab.is_visible("Monday 10:00") and tab.is_disabled("Tap")
 }
 
 test "the clock warns when one more linger would put the first floor out of reach" {
-  tab = open_game([Move.drop(:a)] + List.filled(17, Move.work(:linger)))
+  tab = open_game([Move.drop(:a)] + lingers(17))
   expect tab.is_visible("24 min left · 22 to reach floor 1") and tab.count(css(".late")) == 0
   tab.click("Tap")
   expect tab.count(css(".late")) == 1

@@ -1,17 +1,14 @@
-import json
 import test_tabs { BrowserTab, becomes_true, css, role }
-import ../game { Saved }
-import ../playing { at_tam, full_notebook, lowers, open_game, two_secrets }
+import ../playing {
+  at_tam, full_notebook, lingers, lowers, open_game, press_all, stored_save, two_secrets,
+}
 import ../rules/week { Move }
 
 with test_tabs
 
 test "a story can be mended with the keyboard alone" {
   tab = open_game([])
-  for key in ["1", "d", "down", "l", "l", "up", "a", "down", "down", "down", "down", "t", "1"] {
-    tab.press(key)
-  }
-
+  press_all(tab, "1 d down l l up a down down down down t 1")
   expect tab.texts(role(:status)) == ["Uri has read it, and this story will end well!"]
   expect tab.is_visible("Monday 9:20")
   tab.press("h")
@@ -68,10 +65,10 @@ test "the down arrow scrolls a notebook that was clicked, until Escape" {
   before = tab.bounding_box(sasha)
   expect before.y + before.height > 500.0
   tab.click(css(".leads h3"))
-  for _ in 0..3 { tab.press("down") }
+  press_all(tab, "down down down")
   expect is_at(tab, "Tuesday 9:11", "9E")
   expect becomes_true(10s, () => tab.bounding_box(sasha).y < before.y)
-  for key in ["escape", "down"] { tab.press(key) }
+  press_all(tab, "escape down")
   expect is_at(tab, "Tuesday 9:13", "8E")
 }
 
@@ -99,15 +96,11 @@ test "Tab reaches a notebook that has no buttons, and a move leaves it" {
 test "Enter twice on Write writes once, and then the down arrow lowers the seat" {
   tab = open_game([Move.drop(:d), :work(:lower), :work(:linger), :work(:linger)] + lowers(4))
   tab_to(tab, ".news button")
-  for _ in 0..2 { tab.press("enter") }
+  press_all(tab, "enter enter")
   expect tab.texts(role(:status)) == ["Uri has read it, and this story will end well!"]
   expect is_at(tab, "Monday 9:19", "7D")
   tab.press("down")
   expect is_at(tab, "Monday 9:21", "6D")
-}
-
-fn saved_moves(tab: BrowserTab) -> List<Move> {
-  json.decode<Saved>(tab.stored(:local, "week") else panic("nothing is saved")).moves
 }
 
 type WayIn = by_tab(selector: Text) | by_click(selector: Text) | by_margin
@@ -135,13 +128,10 @@ test "however the notebook is entered, no key that scrolls makes a move" {
   set_time_limit(120s)
   tab = open_game(full_notebook)
   enter_notebook(tab, each(ways_in))
-  for key in ["down", "up", "shift+down", "pagedown", "end", "down", "pageup", "home", "down"] {
-    tab.press(key)
-  }
-
-  expect saved_moves(tab) == full_notebook
-  for key in ["escape", "down"] { tab.press(key) }
-  expect saved_moves(tab) == full_notebook + lowers(1)
+  press_all(tab, "down up shift+down pagedown end down pageup home down")
+  expect stored_save(tab).moves == full_notebook
+  press_all(tab, "escape down")
+  expect stored_save(tab).moves == full_notebook + lowers(1)
 }
 
 const keyed_moves: List<(Text, Move)> = [
@@ -155,9 +145,9 @@ test "each move's key works in the notebook, and gives the down arrow back to th
   var moves = copy full_notebook
   for (key, move) in keyed_moves {
     enter_notebook(tab, way)
-    for pressed in ["down", key, "down"] { tab.press(pressed) }
+    press_all(tab, "down {key} down")
     moves += [move] + lowers(1)
-    expect saved_moves(tab) == moves
+    expect stored_save(tab).moves == moves
   }
 }
 
@@ -165,14 +155,14 @@ test "G leaves the notebook, unless there's no gossip to be had" {
   tab = open_game(at_tam)
   for _ in 0..2 {
     enter_notebook(tab, :by_click(".news h3"))
-    for key in ["down", "g", "down"] { tab.press(key) }
-    expect saved_moves(tab) == at_tam + [Move.work(:gossip), :work(:lower)]
+    press_all(tab, "down g down")
+    expect stored_save(tab).moves == at_tam + [Move.work(:gossip), :work(:lower)]
   }
 }
 
 test "a move that's refused or called off doesn't leave the notebook" {
   // At 9:58 there's time to lower the seat, but not to write.
-  moves = two_secrets + List.filled(23, Move.work(:linger))
+  moves = two_secrets + lingers(23)
   tab = open_game(moves)
 
   // This clicks a disabled Write button, which a step can't name.
@@ -180,10 +170,10 @@ test "a move that's refused or called off doesn't leave the notebook" {
   tab.point_at(entry, tab.bounding_box(entry).width - 20.0, 35.0)
   tab.pointer_down()
   tab.pointer_up()
-  for key in ["down", "1", "down", "h"] { tab.press(key) }
+  press_all(tab, "down 1 down h")
   expect tab.is_visible("End the day here?")
-  for key in ["escape", "down"] { tab.press(key) }
-  expect saved_moves(tab) == moves
+  press_all(tab, "escape down")
+  expect stored_save(tab).moves == moves
 }
 
 test "going home leaves the notebook, and so does choosing a column" {
@@ -194,13 +184,13 @@ test "going home leaves the notebook, and so does choosing a column" {
   expect tab.is_visible("Wednesday morning") and tab.count(css("aside :focus")) == 0
   enter_notebook(tab, :by_click(".news h3"))
   expect tab.count(css("aside :focus")) == 1
-  for key in ["b", "down"] { tab.press(key) }
+  press_all(tab, "b down")
   expect is_at(tab, "Wednesday 9:04", "11B")
 }
 
 test "a move leaves the focus alone if it's outside the notebook" {
   tab = open_game([:drop(:d)])
   tab.focus("Linger")
-  for _ in 0..2 { tab.press("enter") }
+  press_all(tab, "enter enter")
   expect tab.is_focused("Linger") and is_at(tab, "Monday 9:06", "12D")
 }

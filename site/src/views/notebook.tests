@@ -1,5 +1,5 @@
 import test_tabs { css, role }
-import ../playing { click_all, lowers, open_game, two_secrets }
+import ../playing { go_home, lingers, lowers, open_game, taps, two_secrets }
 import ../rules/week { Move }
 
 with test_tabs
@@ -25,9 +25,9 @@ test "the wrong news costs three minutes, and the right news leaves the notebook
 }
 
 test "news keeps overnight, but can't be written from the roof or too late in the day" {
-  tab = open_game(two_secrets + List.filled(23, Move.work(:linger)))
+  tab = open_game(two_secrets + lingers(23))
   expect tab.is_visible("Monday 9:58") and tab.is_disabled(cat_news)
-  click_all(tab, ["Go home", "End the day"])
+  go_home(tab)
   expect tab.count(css(".news li")) == 2 and not tab.is_visible(cat_news)
   tab.click("Column A")
   expect not tab.is_disabled(cat_news)
@@ -36,7 +36,7 @@ test "news keeps overnight, but can't be written from the roof or too late in th
 test "leads say where people are, and those below the seat come first" {
   tab = open_game(two_secrets + lowers(4) + [:work(:tap)] + lowers(4))
   for _ in 0..5 { tab.click("Linger") }
-  click_all(tab, ["Go home", "End the day"])
+  go_home(tab)
   expect tab.texts(css(".leads strong")) == ["Sasha", "Uri"]
   expect tab.texts(css(".leads p")) == ["3D seen 9:39", "7D 9:10–9:35", "1A desk"]
   tab.click("Column A")
@@ -46,14 +46,14 @@ test "leads say where people are, and those below the seat come first" {
 
 test "a tap as someone walks in puts no panel of their strip in the notebook" {
   // Zia is back at 10D at 9:15.
-  tab = open_game([Move.drop(:d)] + lowers(2) + List.filled(9, Move.work(:tap)))
+  tab = open_game([Move.drop(:d)] + lowers(2) + taps(9))
   expect tab.is_visible("Zia in 10D") and tab.count(css(".strip canvas")) == 0
   expect tab.attribute(css(".leads canvas"), "aria-label")
     == "Zia can spare you a look at the diary."
 }
 
 test "someone who leaves while a note is being written is named, once" {
-  tuesday = [Move.go_home, :drop(:e)] + lowers(2) + List.filled(3, Move.work(:linger))
+  tuesday = [Move.go_home, :drop(:e)] + lowers(2) + lingers(3)
   tab = open_game(two_secrets + tuesday)
   expect tab.is_visible("Mika in 10E")
   tab.click("Write: Zia has found a ring")

@@ -1,10 +1,10 @@
-import json
 import random
 import test_tabs { BrowserTab, TestColor, css, wait }
 import ../game { Saved }
 import ../paint/layout { pane, whole_tower, window_left, window_top }
 import ../playing {
-  click_all, full_notebook, lingers, lowers, open_game, rest_of_week, rumor_of_uri, two_secrets,
+  click_all, full_notebook, go_home, lingers, lowers, open_game, rest_of_week, rumor_of_uri,
+  store_save, stored_save, two_secrets,
 }
 import ../rules/casting { cast }
 import ../rules/tower { Column, Day, Floor }
@@ -35,7 +35,7 @@ test "a click on a column drops down it, and a click on the sky does nothing" {
 
   // A column is a tenth as wide as the picture is high.
   click_at(tab, canvas.width / 2.0 + canvas.height / 10.0, 300.0)
-  click_all(tab, ["Go home", "End the day"])
+  go_home(tab)
   expect tab.texts(css(".choices small")) == ["new", "new", "new", "Mon", "new"]
 }
 
@@ -84,7 +84,7 @@ test "the glass has a line for each note that could be read there, and no other"
     for move in played { week.play(move) }
     seat = week.seat() else panic("on the roof")
 
-    tab.store(:local, "week", json.encode(saved))
+    store_save(tab, saved)
     expect soap_lines(tab)
       == week.notes.count(note => note.room == seat.room and note.is_wet(seat.day, seat.minute))
   }
@@ -115,7 +115,7 @@ test "the next morning, a diary is pinned to the desk that it names" {
   is_tapped = each(true, false)
   tab = open_game(two_secrets + lowers(4))
   if is_tapped { tab.click("Tap") }
-  click_all(tab, ["Go home", "End the day"])
+  go_home(tab)
   expect (color_on_tower(tab, 228.0, 2960.0) == gold) == is_tapped
 }
 
@@ -253,14 +253,14 @@ test "whatever a finger does on any morning's tower, it aims at that column and 
   tab = open_game([], has_touch: true)
   tab.resize(width, height)
   for day in Day.all {
-    saved = json.encode(Saved { moves })
-    tab.store(:local, "week", saved)
+    saved = Saved { moves }
+    store_save(tab, saved)
     wait(3s)
     for gesture in rng.sample(Gesture.all, Gesture.all.size) {
       column = Column.all[rng.below(5)]
       (x, y) = place_of(tab, 1 + rng.below(12), column)
       make_gesture(tab, gesture, x, y)
-      expect tab.stored(:local, "week") == saved and tab.is_visible("{day.title} morning")
+      expect stored_save(tab) == saved and tab.is_visible("{day.title} morning")
       expect tab.texts(css(".choices .next span")) == [column.letter]
     }
 
