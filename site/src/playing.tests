@@ -57,6 +57,10 @@ pub const two_secrets: List<Move> = [
   :drop(:d), :work(:linger), :work(:linger), :work(:lower), :work(:linger), :work(:linger),
 ]
 
+// Mends the cat's story at 7D at 9:19 on Monday.
+pub const cat_mended: List<Move> =
+  [Move.drop(:d)] + lowers(1) + lingers(2) + lowers(4) + [Move.work(:write(:secret(:cat)))]
+
 // Leaves the cat's news on Uri's desk, 1A, at 9:27. Uri is back at 9:35.
 pub const note_for_uri: List<Move> =
   [Move.drop(:a)] + lowers(11) + [Move.work(:write(:secret(:cat)))]
@@ -85,3 +89,12 @@ pub const at_lou: List<Move> = rumor_of_uri
   + lingers(10)
   + [Move.work(:write(:secret(:friends)))]
   + lowers(2)
+
+// Witnesses Casey's secret on Monday, and leaves it on 3A at 9:23 on Tuesday. Billie, who hasn't
+// been seen, comes in at 9:35.
+pub const note_for_billie: List<Move> = [Move.drop(:a)]
+  + lowers(5)
+  + lingers(6)
+  + [Move.go_home, :drop(:a)]
+  + lowers(9)
+  + [Move.work(:write(:secret(:job)))]

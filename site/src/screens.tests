@@ -4,8 +4,8 @@ import test_tabs { BoundingBox, BrowserTab, TestColor, css, role, wait }
 import ./game { Saved }
 import ./paint/layout { close_up, pane, window_left, window_top }
 import ./playing {
-  at_lou, at_tam, full_notebook, go_home, lingers, lowers, open_game, rest_of_week, store_save,
-  two_secrets,
+  at_lou, at_tam, full_notebook, go_home, lingers, lowers, note_for_billie, open_game, rest_of_week,
+  store_save, taps, two_secrets,
 }
 import ./rules/drama { Plot }
 import ./rules/tower { Room }
@@ -175,15 +175,7 @@ test "a descent fits a small screen all the way to Uri, with a mouse or with tou
 
 const wednesday: List<Move> = two_secrets + rest_of_week(1) + [Move.drop(:e)]
 
-const long_line: List<Move> = [Move.drop(:a)]
-  + lowers(5)
-  + lingers(6)
-  + [Move.go_home, :drop(:a)]
-  + lowers(9)
-  + [Move.work(:write(:secret(:job)))]
-  + lowers(2)
-  + lingers(3)
-  + [Move.work(:tap), :work(:tap)]
+const long_line: List<Move> = note_for_billie + lowers(2) + lingers(3) + taps(2)
 
 // These have a whole strip, an empty room, the widest time, a full notebook and two lines of
 // two reports.

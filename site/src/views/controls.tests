@@ -36,6 +36,12 @@ test "going home early asks first, and can be called off" {
   expect tab.texts(css(".choices small")) == ["new", "Mon", "new", "new", "new"]
 }
 
+test "going home from floor 2 would miss one window" {
+  tab = open_game([Move.drop(:a), :work(:tap)] + lowers(10))
+  tab.click("Go home")
+  expect tab.is_visible("You'd slide past 1 window without looking in.")
+}
+
 test "an answer left waiting doesn't end a day that another tab began" {
   tab = open_game([:drop(:b)])
   tab.click("Go home")

@@ -1,5 +1,8 @@
-import test_tabs { BrowserTab, css, wait }
-import ../playing { lingers, lowers, note_for_uri, open_game, rest_of_week, two_secrets }
+import test_tabs { BrowserTab, css, role, wait }
+import ../playing {
+  click_all, go_home, lingers, lowers, note_for_billie, note_for_uri, open_game, rest_of_week,
+  two_secrets,
+}
 import ../rules/casting { perfect_moves }
 import ../rules/tower { Column, rooms_down }
 import ../rules/week { Move }
@@ -87,6 +90,32 @@ test "a perfect week saves a job, by way of an answer" {
     == ["7A, 9:20–9:35", "3A, 9:35–9:50", "3C, 9:35–9:55", "3C, 9:35–9:55"]
 }
 
+fn verdict_on_ledger(tab: BrowserTab) -> Text { tab.texts(css(".story small"))[0] }
+
+test "a story whose answer was never seen is one message short, and its page has that answer" {
+  tab = open_game(note_for_billie + rest_of_week(3))
+  expect verdict_on_ledger(tab) == "One message short"
+  tab.click(css(".story", showing: "The Red Ledger"))
+  expect tab.is_visible("Billie read your news, and had an answer ready. Casey never heard it.")
+  expect tab.texts(css(".chapters h3")) == ["The secret", "The trouble", "The answer"]
+  missed = [1, 2, 3].map(strip => tab.texts(css(".chapters section:nth-child({strip}) figcaption")))
+  expect missed == [[], ["missed", "missed", "missed"], ["missed", "missed", "missed"]]
+}
+
+test "an answer that's written for the person who gave it leaves its story one message short" {
+  tab = open_game(note_for_billie + [Move.go_home, :drop(:c)] + lowers(9) + lingers(10))
+  tab.click("Write: Billie has found the ledger")
+  expect tab.is_visible("Wednesday 9:43")
+  expect tab.texts(role(:status)) == ["That's no news to Billie."]
+  go_home(tab)
+  for _ in 0..2 {
+    tab.click("Column A")
+    go_home(tab)
+  }
+
+  expect verdict_on_ledger(tab) == "One message short"
+}
+
 test "a click moves in on a window that was never washed, and another steps back" {
   tab = open_game(one_good_deed)
   wait(2s)
@@ -104,6 +133,23 @@ test "a window can be seen close up without a mouse" {
   tab = open_game(one_good_deed)
   tab.type("Zoom in on", "7E")
   expect tab.attribute(css("#tower"), "aria-label") == "Window 7E. Ren needs a trumpet by Friday."
+}
+
+test "a zoom shows an empty room or a desk, and doesn't last into the next week" {
+  set_time_limit(120s)
+  tab = open_game([Move.drop(:a)] + rest_of_week(4))
+  tab.type("Zoom in on", "11A")
+  expect tab.name_of(css("#tower")) == "Window 11A. Nobody is in."
+  tab.type("Zoom in on", "10D")
+  expect tab.name_of(css("#tower")) == "Window 10D. Zia is saving it for another room."
+  click_all(tab, ["Wash another week", "Retry 566"])
+  expect tab.is_visible("Monday morning") and tab.name_of(css("#tower")) == "The whole tower"
+  for _ in 0..5 {
+    tab.click("Column A")
+    go_home(tab)
+  }
+
+  expect tab.is_visible("Friday evening") and tab.value("Zoom in on") == "all"
 }
 
 test "the keyboard reaches every window of the facade, and the whole tower again" {

@@ -1,5 +1,6 @@
-import test_tabs
-import ../playing { go_home, lowers, open_game, two_secrets }
+import test_tabs { css }
+import ../playing { cat_mended, go_home, lingers, lowers, open_game, two_secrets }
+import ../rules/week { Move }
 
 with test_tabs
 
@@ -13,4 +14,11 @@ test "each morning reports the day before" {
   go_home(tab)
   expect tab.is_visible("Nobody changed their plans on Tuesday.")
     and tab.is_visible("1 of 6 stories mended")
+}
+
+test "a column that was washed twice is labeled with the later day" {
+  tab = open_game(cat_mended + [Move.go_home, :drop(:d)] + lowers(1) + lingers(2))
+  go_home(tab)
+  expect tab.is_visible("Wednesday morning")
+  expect tab.texts(css(".choices small")) == ["new", "new", "new", "Tue", "new"]
 }

@@ -1,5 +1,5 @@
 import test_tabs { css, role }
-import ../playing { go_home, lingers, lowers, open_game, taps, two_secrets }
+import ../playing { go_home, lingers, lowers, note_for_billie, open_game, taps, two_secrets }
 import ../rules/week { Move }
 
 with test_tabs
@@ -63,4 +63,43 @@ test "someone who leaves while a note is being written is named, once" {
   tab.click(cat_news)
   expect tab.is_visible("Tuesday 9:18")
   expect tab.texts(role(:status)) == ["Nobody is in, but the soap can be read as late as 9:32."]
+}
+
+test "a keeper who is watched at their desk is listed, with each room where they were seen" {
+  tab = open_game([Move.drop(:d)] + lowers(2) + lingers(7))
+  expect tab.is_visible("Monday 9:20")
+  expect tab.texts(role(:status))
+    == ["Zia has a secret, but won't show it here. Tap to learn where and when."]
+  expect tab.texts(css(".leads strong")) == ["Zia"]
+  expect tab.texts(css(".leads p")) == ["12D seen 9:02", "10D seen 9:20"]
+}
+
+test "a keeper whose secret is known isn't listed for being watched at their desk" {
+  tab = open_game([Move.drop(:d)] + lingers(2) + lowers(2) + lingers(5))
+  expect tab.is_visible("Monday 9:20")
+  expect tab.texts(role(:status)) == ["You already know Zia's secret."]
+  expect tab.count(css(".leads li")) == 0
+}
+
+test "a bystander's diary has no errand, and doesn't get them listed" {
+  tab = open_game([:drop(:a)])
+  tab.click("Tap")
+  expect tab.texts(role(:status)) == ["Ari's diary for every day: 12A all morning."]
+  expect tab.count(css(".leads li")) == 0
+}
+
+test "a reader who was never seen is listed with a picture and their new diary" {
+  tab = open_game(note_for_billie)
+  go_home(tab)
+  expect tab.is_visible("Wednesday morning")
+  expect tab.texts(css(".leads strong")) == ["Billie", "Casey"]
+  expect tab.texts(css(".leads li:first-child p")) == ["3C 9:35–9:55", "5E desk"]
+  expect tab.name_of(css(".leads li:first-child canvas")) == "Billie has a new plan."
+}
+
+test "news that has been read isn't offered again when its strip is seen again" {
+  tab = open_game(note_for_billie + [Move.go_home, :drop(:a)] + lowers(5) + lingers(4))
+  expect tab.is_visible("Wednesday 9:20")
+  expect tab.texts(role(:status)) == ["You've already passed this on."]
+  expect tab.count(css(".news li")) == 0
 }

@@ -1,5 +1,6 @@
 import test_tabs { BrowserTab, TestColor, css, role, wait }
-import ../playing { click_all, open_game }
+import ../playing { cat_mended, click_all, open_game }
+import ../rules/week { Move }
 
 with test_tabs
 
@@ -34,4 +35,13 @@ test "the strip is repainted for each window" {
   tab.click("Lower")
   expect tab.count(css(".strip canvas")) == 0
   expect tab.texts(role(:status)) == ["Nobody is in. This is Zia's desk."]
+}
+
+test "the day after a story is mended, its two people are seen to meet" {
+  tab = open_game(cat_mended + [Move.go_home, :drop(:d), :work(:lower)])
+  expect tab.is_visible("Tuesday 9:04")
+  expect tab.name_of(css("#tower")) == "Window 11D. Emeka and Uri meet at last."
+  click_all(tab, ["Linger", "Linger"])
+  expect tab.name_of(css("#tower")) == "Window 11D. Emeka and Uri celebrate."
+  expect tab.texts(role(:status)) == ["You did that, with a little soap."]
 }
