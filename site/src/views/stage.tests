@@ -1,7 +1,7 @@
 import random
-import test_tabs { BrowserTab, TestColor, css, wait }
+import test_tabs { BoundingBox, BrowserTab, TestColor, css, wait }
 import ../game { Saved }
-import ../paint/layout { pane, whole_tower, window_left, window_top }
+import ../paint/layout { pane, window_left, window_top }
 import ../playing {
   click_all, full_notebook, go_home, lingers, lowers, open_game, rest_of_week, rumor_of_uri,
   store_save, stored_save, two_secrets,
@@ -90,22 +90,25 @@ test "the glass has a line for each note that could be read there, and no other"
   }
 }
 
-// Samples a point of the drawing while the whole tower is in view.
-fn color_on_tower(tab: BrowserTab, x: F64, y: F64) -> TestColor {
-  colors_on_tower(tab, [(x, y)])[0]
+// Turns a place in the drawing into a place on the canvas, while the whole tower is in view. It
+// doesn't ask the game's camera, so that a slip there would show.
+fn on_canvas(canvas: BoundingBox, x: F64, y: F64) -> (F64, F64) {
+  // The canvas is centered on this place, and takes in at least this much of the drawing.
+  (middle_x, middle_y) = (1050.0, 1560.0)
+  (least_width, least_height) = (2250.0, 3800.0)
+  scale = min(canvas.width / least_width, canvas.height / least_height)
+  (canvas.width / 2.0 + (x - middle_x) * scale, canvas.height / 2.0 + (y - middle_y) * scale)
 }
 
-fn colors_on_tower(tab: BrowserTab, points: [(F64, F64)]) -> List<TestColor> {
+// Samples places in the drawing.
+fn colors_on_tower(tab: BrowserTab, places: [(F64, F64)]) -> List<TestColor> {
   wait(3s)
   canvas = tab.bounding_box(css("#tower"))
-  scale = canvas.height / 3800.0
-  points.map(
-    ((x, y)) => tab.color_at(
-      css("#tower"),
-      canvas.width / 2.0 + (x - 1050.0) * scale,
-      (y + 340.0) * scale,
-    )
-  )
+  places.map(((x, y)) => on_canvas(canvas, x, y)).map(((x, y)) => tab.color_at(css("#tower"), x, y))
+}
+
+fn color_on_tower(tab: BrowserTab, x: F64, y: F64) -> TestColor {
+  colors_on_tower(tab, [(x, y)])[0]
 }
 
 const gold = TestColor { r: 0xff, g: 0xc8, b: 0x3d, a: 255 }
@@ -183,18 +186,13 @@ test "pointing to a story leaves only its own thread" {
   expect color_on_tower(tab, 1430.0, 606.0) != gold
 }
 
-// Says where the middle of a window is on the morning's canvas.
-fn place_of(tab: BrowserTab, floor: Floor, column: Column) -> (F64, F64) {
-  canvas = tab.bounding_box(css("#tower"))
-  aspect = canvas.width / canvas.height
-  view = whole_tower(aspect).sees(aspect)
-  scale = canvas.height / view.height
+fn middle_of_window(tab: BrowserTab, floor: Floor, column: Column) -> (F64, F64) {
   (x, y) = (window_left(column) + pane.width / 2.0, window_top(floor) + pane.height / 2.0)
-  ((x - view.x) * scale, (y - view.y) * scale)
+  on_canvas(tab.bounding_box(css("#tower")), x, y)
 }
 
 fn touch(tab: BrowserTab, floor: Floor, column: Column) {
-  (x, y) = place_of(tab, floor, column)
+  (x, y) = middle_of_window(tab, floor, column)
   tab.finger_down(css("#tower"), x, y)
   tab.finger_up()
 }
@@ -258,7 +256,7 @@ test "whatever a finger does on any morning's tower, it aims at that column and 
     wait(3s)
     for gesture in rng.sample(Gesture.all, Gesture.all.size) {
       column = Column.all[rng.below(5)]
-      (x, y) = place_of(tab, 1 + rng.below(12), column)
+      (x, y) = middle_of_window(tab, 1 + rng.below(12), column)
       make_gesture(tab, gesture, x, y)
       expect stored_save(tab) == saved and tab.is_visible("{day.title} morning")
       expect tab.texts(css(".choices .next span")) == [column.letter]
@@ -275,7 +273,7 @@ test "one click of a mouse on a pin drops down its column, even just after a tou
   tab.resize(667, 375)
   wait(3s)
   if was_touched { touch(tab, 7, :b) }
-  (x, y) = place_of(tab, 7, :d)
+  (x, y) = middle_of_window(tab, 7, :d)
   click_at(tab, x, y)
   expect tab.is_visible("Tuesday 9:02") and tab.name_of(css("#tower")).starts_with("Window 12D.")
 }
