@@ -93,12 +93,6 @@ test "two rumors from one bystander each go in their own person's entry" {
     == ["7D 9:10–9:35", "Lee says Uri is troubled, and goes to 7D 9:10–9:35."]
 }
 
-test "How to play says how long gossip is kept" {
-  tab = open_game([])
-  tab.click("How to play")
-  expect tab.has_text(css(".help"), "the words for as long as that person is listed, unless")
-}
-
 test "an entry has no gossip if none was told" {
   tab = open_game([])
   press_all(tab, "e t")

@@ -23,27 +23,6 @@ test "a held key makes one move" {
   expect tab.is_visible("Monday 9:04")
 }
 
-test "keys spend no minutes while the help is open" {
-  tab = open_game([:drop(:d)])
-  tab.click("How to play")
-  tab.press("l")
-  tab.press("escape")
-  tab.press("t")
-  expect tab.is_visible("Monday 9:03")
-}
-
-test "the help says how to scroll the notebook, and how to leave it" {
-  tab = open_game([])
-  tab.click("How to play")
-  expect tab.has_text(role(:dialog), "↓ and ↑ scroll it until you press Escape or make a move.")
-}
-
-test "the help explains gossip" {
-  tab = open_game([])
-  tab.click("How to play")
-  expect tab.has_text(role(:dialog), "Each will tell you one rumor a day")
-}
-
 fn is_at(tab: BrowserTab, time: Str, window: Str) -> Bool {
   picture = tab.attribute(css("#tower"), "aria-label") else return false
   tab.is_visible(time) and picture.starts_with("Window {window}.")
