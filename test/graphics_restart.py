@@ -99,7 +99,9 @@ def work(deeds):
     return [{"work": deed} for deed in deeds.split()]
 
 
-AT_TAM = [{"drop": "d"}] + work("linger linger lower linger linger lower lower linger linger gossip")
+# Leaves the seat at 9D at 9:21 on Monday, with news of the ring and the cat, and Tam's rumor of Uri.
+NEWS_AND_RUMOR = [{"drop": "d"}] + work(
+    "linger linger lower linger linger lower lower linger linger gossip")
 
 
 def expect_pictures(tab, expected):
@@ -109,7 +111,7 @@ def expect_pictures(tab, expected):
 
 
 def the_clues_come_back_twice(tab):
-    tab.open_game(AT_TAM)
+    tab.open_game(NEWS_AND_RUMOR)
     before = tab.pictures()
 
     # These are the tower, Tam's three panels, two pictures of news and Uri's whisper.
@@ -128,21 +130,21 @@ def expect_every_canvas_back(tab, at_least):
 
 
 def the_morning_comes_back(tab):
-    tab.open_game(AT_TAM + work("lower lower tap") + ["go_home"])
+    tab.open_game(NEWS_AND_RUMOR + work("lower lower tap") + ["go_home"])
     expect_every_canvas_back(tab, at_least=5)
 
 
 def friday_and_an_open_story_come_back(tab):
-    tab.open_game(AT_TAM + ["go_home"] + [{"drop": "a"}, "go_home"] * 4)
+    tab.open_game(NEWS_AND_RUMOR + ["go_home"] + [{"drop": "a"}, "go_home"] * 4)
     tab.run("document.querySelector('.story').click()")
     tab.wait_for("document.querySelector('.chapters canvas') != null")
     expect_every_canvas_back(tab, at_least=13)
 
 
 def a_move_during_the_restart_is_drawn(tab):
-    tab.open_game(AT_TAM + work("lower lower"))
+    tab.open_game(NEWS_AND_RUMOR + work("lower lower"))
     expected = tab.pictures()
-    tab.open_game(AT_TAM + work("lower"))
+    tab.open_game(NEWS_AND_RUMOR + work("lower"))
     tab.run("""addEventListener('contextlost', () => {
       document.querySelector('[aria-label=Lower]').click()
     }, { capture: true, once: true })""")
