@@ -2,15 +2,15 @@
 import codec
 import random
 import sha256
-import ./comic/shot { Acting, Shot, beats_shown, shot_at, shot_of, shot_of_lead }
-import ./paint/pins { pinned_places }
+import ./comic/shot { Acting, Shot, beats_shown, shot_at, shot_of, shot_of_lead, shot_of_whisper }
+import ./paint/pins { pins_of }
 import ./rules/casting { TowerNumber, cast }
 import ./rules/logbook { Deed }
-import ./rules/notebook { carried_news, is_marked, leads }
+import ./rules/notebook { Whereabouts, carried_news, is_marked, leads }
 import ./rules/stories { stories_of }
 import ./rules/tower { Column }
 import ./rules/week { Move, Week }
-import ./words/narration { about_gossip, hours, narrate, recap, when_there }
+import ./words/narration { about_rumor, hours, narrate, recap, when_there }
 
 // Moves that were wholly random would hardly ever deliver anything. So this washer tends to stay
 // for a secret, and to write where its reader will be at some time of the day.
@@ -114,7 +114,7 @@ test "the notebook has only news whose strip was shown whole, and people who wer
       for lead in leads(week) {
         has_read = week.occupants[lead.who].reading is not none
         stops = week.log.stops.filter(stop => stop.sight?.who == lead.who)
-        for place in lead.whereabouts {
+        for place in lead.whereabouts() {
           if place.presence is :seen_at(minute) {
             expect stops.any(stop => stop.room == place.room and stop.minute == minute)
           } else {
@@ -139,8 +139,8 @@ test "each picture in the notebook was seen at a window, unless it's of someone 
       }
 
       for lead in leads(week) {
-        if lead.picture is :seen(_, sight) and beats_shown(week, sight) == 0 { unwatched += 1 }
-        is_reading = lead.picture is :seen(_, sight) and sight.scene is :realization(_)
+        if lead.last_seen?.sight is some(sight) and beats_shown(week, sight) == 0 { unwatched += 1 }
+        is_reading = lead.last_seen?.sight is some(sight) and sight.scene is :realization(_)
         expect is_reading or seen.has(shot_of_lead(week, lead).acting)
       }
     }, gossips: gossips)
@@ -203,8 +203,8 @@ test "a rumor is pinned until there's a diary or no more to see, is true, and is
   for number in 201..=300 {
     play_week(number, (_, week) => {
       listed = leads(week)
-      pins = listed.flat_map(pinned_places)
-      expect Set.of(pins.map(pin => pin.room)).size == pins.size
+      pins = listed.flat_map(pins_of)
+      expect Set.of(pins.map(pin => pin.place.room)).size == pins.size
 
       var expected = 0
       for stop in week.log.stops {
@@ -222,14 +222,16 @@ test "a rumor is pinned until there's a diary or no more to see, is true, and is
         errand = subject.plan().errand else panic("a bystander is being gossiped about")
         teller = week.owner_of(stop.room) else panic("a bystander is always at their desk")
         lead = listed.first_where(one => one.who == rumor.who) else panic("they aren't listed")
-        expect pinned_places(lead)
-          .any(pin => pin.room == errand.room and pin.presence == :rumored(errand))
-        expect lead.gossip == stop
-        expect about_gossip(week, stop).starts_with("{teller.person.name} says ")
+        expect pins_of(lead).any(
+          pin => pin.is_rumor
+            and pin.place == Whereabouts { room: errand.room, presence: :during(errand) }
+        )
+        expect lead.rumor == rumor and rumor.window == stop.room
+        expect about_rumor(week, rumor).starts_with("{teller.person.name} says ")
         expected += 1
       }
 
-      expect pins.count(pin => pin.presence is :rumored(_)) == expected
+      expect pins.count(pin => pin.is_rumor) == expected
       shown += expected
     }, gossips: true)
   }
@@ -262,7 +264,7 @@ test "an entry has the words and whisper that were told of its person, for as lo
       }
 
       for lead in leads(week) {
-        kept = lead.gossip.map(stop => (about_gossip(week, stop), shot_at(week, stop)))
+        kept = lead.rumor.map(rumor => (about_rumor(week, rumor), shot_of_whisper(week, rumor)))
         (words, whisper) = told.get(lead.person.name) else {
           expect kept is none
           continue
@@ -270,7 +272,7 @@ test "an entry has the words and whisper that were told of its person, for as lo
 
         if truth_about(week, lead.who) is some(truth) and words.ends_with(" says {truth}") {
           expect kept == (words, whisper)
-          if lead.picture is :heard(_) { unseen += 1 } else { seen += 1 }
+          if lead.last_seen is none { unseen += 1 } else { seen += 1 }
           if week.log.has_tapped_for(lead.who) { tapped += 1 }
         } else {
           expect kept is none
@@ -299,7 +301,9 @@ test "weeks without gossip have the stops, readings, leads and outcomes that the
 
       for lead in leads(week) {
         hash.add(shot_of_lead(week, lead).description())
-        for place in lead.whereabouts { hash.add(place.room.label() + when_there(place.presence)) }
+        for place in lead.whereabouts() {
+          hash.add(place.room.label() + when_there(place.presence))
+        }
       }
 
       if week.is_over {
@@ -322,15 +326,12 @@ test "weeks with gossip have the rumors, leads, pins and outcomes that they alwa
 
       for lead in leads(week) {
         hash.add(lead.person.name + shot_of_lead(week, lead).description())
-        for place in lead.whereabouts {
+        for place in lead.whereabouts() {
           is_below = is_marked(week, lead, place)
           hash.add("{place.room.label()} {when_there(place.presence)} {is_below}")
         }
 
-        for pin in pinned_places(lead) {
-          is_rumor = pin.presence is :rumored(_)
-          hash.add("{pin.room.label()} {is_rumor}")
-        }
+        for pin in pins_of(lead) { hash.add("{pin.place.room.label()} {pin.is_rumor}") }
       }
 
       if week.is_over {

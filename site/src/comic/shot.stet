@@ -1,6 +1,6 @@
 // Works out what a window shows: which people, in which panel of which strip.
 import ../rules/drama { panels_per_scene }
-import ../rules/logbook { Sight, Stop }
+import ../rules/logbook { Rumor, Sight, Stop }
 import ../rules/notebook { Lead }
 import ../rules/people { Person }
 import ../rules/tower { Room }
@@ -29,10 +29,7 @@ pub fn shot_at(week: Week, stop: Stop) -> Shot {
     return shot_of(week, stop.room, sight, beats_shown(week, sight))
   }
 
-  if stop.rumor is some(rumor) {
-    subject = week.occupants[rumor.who].person
-    return staged(week, stop.room, sight, rumor_panel(subject.name, rumor.plot), about: subject)
-  }
+  if stop.rumor is some(rumor) { return shot_of_whisper(week, rumor) }
 
   reaction = match stop.deed {
     :tap => Panel("can spare you a look at the diary", :wave, :calm, holds: :diary)
@@ -43,11 +40,23 @@ pub fn shot_at(week: Week, stop: Stop) -> Shot {
   staged(week, stop.room, sight, reaction)
 }
 
-pub fn shot_of_lead(week: Week, lead: Lead) -> Shot {
-  match lead.picture {
-    :seen(room, sight) => shot_of_sighting(week, room, sight)
-    :heard(stop) => shot_at(week, stop)
+// The teller has the face of whoever the rumor is about in their bubble.
+pub fn shot_of_whisper(week: Week, rumor: Rumor) -> Shot {
+  (teller, subject) = (week.occupants[rumor.teller].person, week.occupants[rumor.who].person)
+  acting = Acting {
+    names: teller.name,
+    look: teller.look,
+    partner_look: subject.look,
+    is_together: false,
+    panel: rumor_panel(subject.name, rumor.plot),
   }
+
+  Shot { room: rumor.window, acting }
+}
+
+pub fn shot_of_lead(week: Week, lead: Lead) -> Shot {
+  if lead.last_seen is some(seen) { return shot_of_sighting(week, seen.room, seen.sight) }
+  shot_of_whisper(week, lead.rumor else panic("a lead has been seen or heard of"))
 }
 
 // Someone who came in while the washer was tapping or writing has shown no panel, only a reaction.
@@ -67,9 +76,9 @@ pub fn empty_shot(week: Week, room: Room) -> Shot {
   Shot { room, owner: week.owner_of(room)?.person.look }
 }
 
-fn staged(week: Week, room: Room, sight: Sight, take panel: Panel, about: Person? = none) -> Shot {
+fn staged(week: Week, room: Room, sight: Sight, take panel: Panel) -> Shot {
   person = week.occupants[sight.who].person
-  partner = about else partner_of(week, person)
+  partner = partner_of(week, person)
   is_together = sight.scene is :reunion(_)
   names = if is_together { "{person.name} and {partner.name}" } else { person.name }
   Shot {

@@ -11,7 +11,7 @@ import ./interior { draw_shot }
 import ./layout { is_in_view, pane, window_left, window_top }
 import ./motion { Motion }
 import ./pen { Area, Pen, gold }
-import ./pins { draw_pin, pinned_places }
+import ./pins { draw_pin, pins_of }
 import ./soap
 import ./washer { draw_washer }
 
@@ -79,9 +79,9 @@ fn draw_notes(pen: Pen, room: Room, week: Week, motion: Motion) {
 }
 
 fn draw_pins(pen: Pen, lead: Lead) {
-  for place in pinned_places(lead) {
-    x = window_left(place.room.column) + pane.width / 2.0
-    y = window_top(place.room.floor) + pane.height
-    pen.at(x, y, () => draw_pin(pen, lead.person, place.presence))
+  for pin in pins_of(lead) {
+    x = window_left(pin.place.room.column) + pane.width / 2.0
+    y = window_top(pin.place.room.floor) + pane.height
+    pen.at(x, y, () => draw_pin(pen, lead.person, pin))
   }
 }

@@ -13,12 +13,12 @@ pub fn will_gossip(log: Logbook, seat: Stop) -> Bool {
 }
 
 // Chooses the rumor that's told at a window. It's none if there's nobody left to tell of.
-pub fn rumor_at(window: Room, occupants: [Occupant], log: Logbook) -> Rumor? {
-  claim is_the_right_rumor(result, window, occupants, log)
+pub fn rumor_at(window: Room, teller: Size, occupants: [Occupant], log: Logbook) -> Rumor? {
+  claim is_the_right_rumor(result, window, teller, occupants, log)
 
   var nearest: Rumor? = none
   for who, occupant in occupants {
-    rumor = fresh_rumor(who, occupant, log) else continue
+    rumor = fresh_rumor(window, teller, who, occupant, log) else continue
     if nearest is some(best) and rank(best.errand.room, window) <= rank(rumor.errand.room, window) {
       continue
     }
@@ -29,7 +29,7 @@ pub fn rumor_at(window: Room, occupants: [Occupant], log: Logbook) -> Rumor? {
   nearest
 }
 
-fn fresh_rumor(who: Size, occupant: Occupant, log: Logbook) -> Rumor? {
+fn fresh_rumor(window: Room, teller: Size, who: Size, occupant: Occupant, log: Logbook) -> Rumor? {
   if occupant.reading is not none or log.has_tapped_for(who) or log.has_heard_of(who) {
     return none
   }
@@ -37,8 +37,8 @@ fn fresh_rumor(who: Size, occupant: Occupant, log: Logbook) -> Rumor? {
   errand = try occupant.person.plan.errand
   match occupant.person.part {
     :keeper(plot) if log.has_witnessed(:secret(plot)) => none
-    :keeper(plot) => Rumor { who, plot, has_secret: true, errand }
-    :seeker(plot) => Rumor { who, plot, has_secret: false, errand }
+    :keeper(plot) => Rumor { teller, window, who, plot, has_secret: true, errand }
+    :seeker(plot) => Rumor { teller, window, who, plot, has_secret: false, errand }
     :bystander(_) => none
   }
 }
@@ -51,11 +51,14 @@ fn rank(room: Room, window: Room) -> (Int, Int, Int) {
 pub spec fn is_the_right_rumor(
   told: Rumor?,
   window: Room,
+  teller: Size,
   occupants: [Occupant],
   log: Logbook,
 ) -> Bool {
   rumor = told else return every who, occupant in occupants { not is_unknown(who, occupant, log) }
-  rumor.who < occupants.size
+  rumor.teller == teller
+    and rumor.window == window
+    and rumor.who < occupants.size
     and describes(rumor, occupants[rumor.who].person)
     and is_unknown(rumor.who, occupants[rumor.who], log)
     and every who, other in occupants {

@@ -70,7 +70,7 @@ test "a tie goes to the lower floor, and then to the earlier column, whoever was
     occupants.push(Occupant(person))
   }
 
-  expect rumor_at(room(6, :c), occupants, Logbook())?.errand.room == winner
+  expect rumor_at(room(6, :c), 0, occupants, Logbook())?.errand.room == winner
 }
 
 test "a rumor isn't the missing third panel of a secret" {

@@ -17,8 +17,16 @@ pub fn Deed.minutes(self) -> Int {
 // `who` is a position in the week's list of occupants.
 pub data Sight { who: Size, scene: Scene }
 
-// What a bystander says of someone in a story, who is troubled if they haven't a secret.
-pub data Rumor { who: Size, plot: Plot, has_secret: Bool, errand: Errand }
+// What a bystander, the `teller`, said at their `window`. It's about someone in a story, `who`, and
+// they're troubled if they haven't a secret.
+pub data Rumor {
+  teller: Size,
+  window: Room,
+  who: Size,
+  plot: Plot,
+  has_secret: Bool,
+  errand: Errand,
+}
 
 // `minute` is when the deed was finished, `sight` is what the window showed then, and `rumor` is
 // what the washer was told.

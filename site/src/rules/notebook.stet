@@ -2,7 +2,7 @@
 // read.
 import ./drama { News, Part, panels_per_scene }
 import ./gossip { describes }
-import ./logbook { Deed, Sight, Stop }
+import ./logbook { Deed, Rumor, Sight, Stop }
 import ./people { Errand, Occupant, Person, Plan }
 import ./tower { Day, Minute, Room, shift_minutes }
 import ./week { Week }
@@ -35,29 +35,42 @@ pub fn carried_news(week: Week) -> List<Witnessed> {
   carried
 }
 
-// A diary gives an errand's hours and a desk. Without it, the washer knows only of sightings, and
-// of an errand that a bystander has told of.
-pub type Presence = during(Errand) | otherwise | seen_at(Minute) | rumored(Errand)
+// A diary or a rumor gives an errand's hours, and only a diary gives a desk.
+pub type Presence = during(Errand) | otherwise | seen_at(Minute)
 
 pub data Whereabouts { room: Room, presence: Presence }
 
-// The latest sight that the washer had of someone, or else the stop where they were gossiped about.
-pub type Picture = seen(room: Room, sight: Sight) | heard(Stop)
+pub data Sighting { room: Room, sight: Sight }
 
-// Someone who's worth finding. `gossip` is the stop where a bystander told of them.
+// Someone who's worth finding. `first_hand` is from their diary, or without one from the washer's
+// own sightings. `rumor` is what a bystander said of them, for as long as it's true.
 pub data Lead {
   key who: Size,
   person: Person,
-  picture: Picture,
-  whereabouts: List<Whereabouts>,
-  gossip: Stop?,
+  last_seen: Sighting?,
+  has_diary: Bool,
+  first_hand: List<Whereabouts>,
+  rumor: Rumor?,
+}
+
+// A diary takes the place of a rumor's errand, though the rumor's words stay.
+pub fn Lead.rumored_place(self) -> Whereabouts? {
+  if @has_diary { return none }
+  errand = try @rumor?.errand
+  Whereabouts { room: errand.room, presence: :during(errand) }
+}
+
+// Lists the places under their name.
+pub fn Lead.whereabouts(self) -> List<Whereabouts> {
+  if @rumored_place() is some(place) { [place] + @first_hand } else { @first_hand }
 }
 
 // Lists the leads by name, since the cast's own order would give away who belongs with whom.
 pub fn leads(week: Week) -> List<Lead> {
-  claim every lead in result { has_no_false_rumor(lead, week.occupants) }
-  claim every lead in result { has_only_true_gossip(lead, week) }
-  claim every lead in result { has_lost_no_gossip(lead, week) }
+  claim every lead in result { lead.last_seen is not none or lead.rumor is not none }
+  claim every lead in result { is_found_where_rumored(lead, week.occupants) }
+  claim every lead in result { rumor_was_told_and_still_holds(lead, week) }
+  claim every lead in result { has_lost_no_rumor(lead, week) }
   claim every lead in result { marks_follow_the_rumor(lead, week) }
 
   var found = List<Lead>()
@@ -68,12 +81,13 @@ pub fn leads(week: Week) -> List<Lead> {
   found.sorted_by(lead => lead.person.name[..])
 }
 
-// A washer who goes where a rumor says, on any day and within its hours, finds that person there.
-spec fn has_no_false_rumor(lead: Lead, occupants: [Occupant]) -> Bool {
+// Without a diary, an entry's hours are a rumor's. A washer who goes there within them, on any day,
+// finds that person.
+spec fn is_found_where_rumored(lead: Lead, occupants: [Occupant]) -> Bool {
   lead.who < occupants.size
     and lead.person == occupants[lead.who].person
-    and every place in lead.whereabouts {
-      if place.presence is :rumored(errand) {
+    and every place in lead.whereabouts() {
+      if not lead.has_diary and place.presence is :during(errand) {
         occupants[lead.who].reading is none and every day: Day {
           every minute: Minute {
             if errand.from <= minute < errand.until {
@@ -85,12 +99,11 @@ spec fn has_no_false_rumor(lead: Lead, occupants: [Occupant]) -> Bool {
     }
 }
 
-// An entry's gossip was really told, was about its own person, and still gives their part and the
+// An entry's rumor was really told, was about its own person, and still gives their part and the
 // errand that they keep to.
-spec fn has_only_true_gossip(lead: Lead, week: Week) -> Bool {
-  stop = lead.gossip else return true
-  week.log.stops.has(stop)
-    and stop.rumor is some(rumor)
+spec fn rumor_was_told_and_still_holds(lead: Lead, week: Week) -> Bool {
+  rumor = lead.rumor else return true
+  (any stop in week.log.stops { stop.rumor == rumor })
     and rumor.who == lead.who
     and describes(rumor, lead.person)
     and lead.who < week.occupants.size
@@ -98,23 +111,23 @@ spec fn has_only_true_gossip(lead: Lead, week: Week) -> Bool {
     and week.occupants[lead.who].plan().errand == rumor.errand
 }
 
-// No sighting or tap takes gossip out of an entry. Only a change of plans does.
-spec fn has_lost_no_gossip(lead: Lead, week: Week) -> Bool {
+// No sighting or tap takes a rumor out of an entry. Only a change of plans does.
+spec fn has_lost_no_rumor(lead: Lead, week: Week) -> Bool {
   lead.who < week.occupants.size and every stop in week.log.stops {
     if stop.rumor is some(rumor) and rumor.who == lead.who {
-      lead.gossip is not none or week.occupants[lead.who].reading is not none
+      lead.rumor is not none or week.occupants[lead.who].reading is not none
     }
   }
 }
 
-// Whatever an entry says of its rumor's room is marked just when the seat can get down there before
-// the errand ends. So no mark sends the washer to a room that the rumor says has been left.
+// Until there's a diary, whatever an entry says of its rumor's room is marked just when the seat
+// can get down there before the errand ends. So no mark sends the washer to a room that the rumor
+// says has been left.
 spec fn marks_follow_the_rumor(lead: Lead, week: Week) -> Bool {
-  every rumor in lead.whereabouts {
-    every place in lead.whereabouts {
-      if rumor.presence is :rumored(errand) and place.room == rumor.room {
-        is_marked(week, lead, place) == can_get_to(place.room, errand.until, week)
-      }
+  rumor = lead.rumor else return true
+  lead.has_diary or every place in lead.whereabouts() {
+    if place.room == rumor.errand.room {
+      is_marked(week, lead, place) == can_get_to(place.room, rumor.errand.until, week)
     }
   }
 }
@@ -135,23 +148,23 @@ fn lead_on(week: Week, who: Size) -> Lead? {
   has_strip = stops
     .filter_map(stop => stop.sight)
     .any(sight => week.log.panels_read(sight) == panels_per_scene)
-  gossip = gossip_about(week, who)
-  if not has_diary and not has_strip and gossip is none { return none }
+  rumor = rumor_about(week, who)
+  if not has_diary and not has_strip and rumor is none { return none }
 
-  picture = last_seen(who, occupant, stops) else Picture.heard(try gossip)
-  whereabouts = if has_diary {
-    from_diary(occupant.plan())
-  } else {
-    from_gossip(gossip) + from_sightings(stops)
+  Lead {
+    who,
+    person: occupant.person,
+    last_seen: last_seen(who, occupant, stops),
+    has_diary,
+    first_hand: if has_diary { from_diary(occupant.plan()) } else { from_sightings(stops) },
+    rumor,
   }
-
-  Lead { who, person: occupant.person, picture, whereabouts, gossip }
 }
 
 // Reading the washer's news changes someone's plans, so what was said of them is no longer true.
-fn gossip_about(week: Week, who: Size) -> Stop? {
+fn rumor_about(week: Week, who: Size) -> Rumor? {
   if week.occupants[who].reading is not none { return none }
-  week.log.stops.first_where(stop => stop.rumor?.who == who)
+  week.log.stops.first_where(stop => stop.rumor?.who == who)?.rumor
 }
 
 fn still_matters(week: Week, part: Part) -> Bool {
@@ -163,10 +176,10 @@ fn still_matters(week: Week, part: Part) -> Bool {
 }
 
 // Someone can read a note without ever having been seen.
-fn last_seen(who: Size, occupant: Occupant, stops: [Stop]) -> Picture? {
-  if stops.last() is some(stop) { return :seen(stop.room, try stop.sight) }
+fn last_seen(who: Size, occupant: Occupant, stops: [Stop]) -> Sighting? {
+  if stops.last() is some(stop) { return Sighting { room: stop.room, sight: try stop.sight } }
   note = (try occupant.reading).note
-  :seen(note.room, Sight { who, scene: :realization(note.news) })
+  Sighting { room: note.room, sight: Sight { who, scene: :realization(note.news) } }
 }
 
 fn from_diary(plan: Plan) -> List<Whereabouts> {
@@ -175,36 +188,26 @@ fn from_diary(plan: Plan) -> List<Whereabouts> {
   [Whereabouts { room: errand.room, presence: :during(errand) }, desk]
 }
 
-fn from_gossip(gossip: Stop?) -> List<Whereabouts> {
-  errand = gossip?.rumor?.errand else return []
-  [Whereabouts { room: errand.room, presence: :rumored(errand) }]
-}
-
 fn from_sightings(stops: [Stop]) -> List<Whereabouts> {
   latest = Map.of(stops, stop => (stop.room, stop.minute))
   latest.map((room, minute) => Whereabouts { room, presence: :seen_at(minute) })
 }
 
-// Says whether one of an entry's places is marked "below". A sighting doesn't say when its person
-// leaves, but a rumor of the same room does.
+// A place is marked "below" if the seat can still get down to it today, before its hours are over.
 pub fn is_marked(week: Week, lead: Lead, place: Whereabouts) -> Bool {
-  rumor = lead.whereabouts.first_where(
-    other => other.presence is :rumored(_) and other.room == place.room
-  )
-  is_ahead(week, rumor else place)
-}
-
-// Says whether the seat can still get down to a place today, before the errand or the shift is
-// over.
-fn is_ahead(week: Week, place: Whereabouts) -> Bool {
   seat = week.seat() else return false
   floors = seat.room.floor - place.room.floor
-  if place.room.column != seat.room.column or floors <= 0 { return false }
-  until = if place.presence is :during(errand) | :rumored(errand) {
-    errand.until
-  } else {
-    shift_minutes
-  }
+  place.room.column == seat.room.column
+    and floors > 0
+    and seat.minute + floors * Deed.lower.minutes() < lead.end_of_hours(place)
+}
 
-  seat.minute + floors * Deed.lower.minutes() < until
+// Says when a place's hours are over. A sighting doesn't say when its person leaves, but a rumor of
+// the same room does.
+fn Lead.end_of_hours(self, place: Whereabouts) -> Minute {
+  match place.presence {
+    :during(errand) => errand.until
+    :seen_at(_) if @rumor is some(rumor) and rumor.errand.room == place.room => rumor.errand.until
+    :seen_at(_) | :otherwise => shift_minutes
+  }
 }

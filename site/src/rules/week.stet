@@ -149,7 +149,8 @@ pub fn Week.play(edit self, move: Move) {
   // Only gossip tells a rumor, and it's chosen by how things stand as its minute ends.
   claim if makes_stop and @seat() is some(stop) {
     if move == :work(:gossip) {
-      is_the_right_rumor(stop.rumor, stop.room, @occupants, old @log)
+      (old @seat())?.sight is some(teller)
+        and is_the_right_rumor(stop.rumor, stop.room, teller.who, @occupants, old @log)
     } else {
       stop.rumor is none
     }
@@ -246,7 +247,12 @@ fn Week.stop_at(edit self, room: Room, deed: Deed) {
 
   // These come last, since someone may have just read the soap and changed their plans.
   sight = sight_in(@occupants, room, @day, minute)
-  rumor = if deed == :gossip { rumor_at(room, @occupants, @log) } else { none }
+  rumor = if deed == :gossip and @seat()?.sight is some(teller) {
+    rumor_at(room, teller.who, @occupants, @log)
+  } else {
+    none
+  }
+
   @log.add(Stop { day: @day, minute, room, deed, sight, rumor })
 }
 

@@ -1,11 +1,11 @@
 // The washer's notebook, beside the canvas.
-import ../comic/shot { shot_at, shot_of, shot_of_lead }
+import ../comic/shot { shot_of, shot_of_lead, shot_of_whisper }
 import ../game
 import ../rules/drama { panels_per_scene }
 import ../rules/logbook { Deed }
 import ../rules/notebook { Lead, Witnessed, carried_news, is_marked }
 import ../words/messages { message }
-import ../words/narration { about_gossip, when_there }
+import ../words/narration { about_rumor, when_there }
 import ./vignette { Vignette }
 
 // While this has the focus, the arrow keys scroll it. `on.leave` asks for the focus to be taken
@@ -69,7 +69,7 @@ view NewsEntry(item: Witnessed) {
 view LeadList() {
   // Those who can still be reached today come first.
   live listed = game.leads.sorted_by(
-    lead => not lead.whereabouts.any(place => is_marked(game.week, lead, place))
+    lead => not lead.whereabouts().any(place => is_marked(game.week, lead, place))
   )
 
   <section class="leads">
@@ -90,7 +90,7 @@ view LeadEntry(lead: Lead) {
     <Vignette shot={shot_of_lead(game.week, lead)}/>
     <div>
       <strong>{lead.person.name}</strong>
-      for i, place in lead.whereabouts key i {
+      for i, place in lead.whereabouts() key i {
         <p>
           <b>{place.room.label()}</b>
           " {when_there(place.presence)}"
@@ -98,10 +98,10 @@ view LeadEntry(lead: Lead) {
         </p>
       }
     </div>
-    if lead.gossip is some(stop) {
+    if lead.rumor is some(rumor) {
       <footer class="hearsay">
-        if lead.picture is not :heard(_) { <Vignette shot={shot_at(game.week, stop)}/> }
-        <p>{about_gossip(game.week, stop)}</p>
+        if lead.last_seen is not none { <Vignette shot={shot_of_whisper(game.week, rumor)}/> }
+        <p>{about_rumor(game.week, rumor)}</p>
       </footer>
     }
   </li>

@@ -1,6 +1,6 @@
 // The line under the window. It says what a move achieved, and leaves the story to the pictures.
 import ../rules/drama { panels_per_scene }
-import ../rules/logbook { Sight, Stop }
+import ../rules/logbook { Rumor, Sight, Stop }
 import ../rules/notebook { Presence }
 import ../rules/people { Errand, Plan, soap_minutes }
 import ../rules/tower { Day, clock_time, shift_minutes }
@@ -11,7 +11,7 @@ pub fn hours(errand: Errand) -> Text { "{clock_time(errand.from)}–{clock_time(
 
 pub fn when_there(presence: Presence) -> Text {
   match presence {
-    :during(errand) | :rumored(errand) => hours(errand)
+    :during(errand) => hours(errand)
     :otherwise => "desk"
     :seen_at(minute) => "seen {clock_time(minute)}"
   }
@@ -99,17 +99,16 @@ fn about_sight(week: Week, seat: Stop, sight: Sight) -> Text {
     :tap => "{name}'s diary for every day: {diary(occupant.plan())}."
     :write(news) if occupant.person.part.plot() == news.plot() => "That's no news to {name}."
     :write(_) => "That doesn't concern {name}."
-    :gossip => about_gossip(week, seat)
+    :gossip if seat.rumor is some(rumor) => about_rumor(week, rumor)
+    :gossip => "{name} has heard nothing new."
     _ if week.log.panels_read(sight) < panels_per_scene => about_half_read_strip(week, name)
     else => about_whole_strip(week, name, sight)
   }
 }
 
-// Gives what a bystander said at a stop, for both the line and the notebook.
-pub fn about_gossip(week: Week, stop: Stop) -> Text {
-  sight = stop.sight else panic("an empty room doesn't gossip")
-  teller = week.occupants[sight.who].person.name
-  rumor = stop.rumor else return "{teller} has heard nothing new."
+// Gives what a bystander said, for both the line and the notebook.
+pub fn about_rumor(week: Week, rumor: Rumor) -> Text {
+  teller = week.occupants[rumor.teller].person.name
   name = week.occupants[rumor.who].person.name
   state = if rumor.has_secret { "has a secret" } else { "is troubled" }
   "{teller} says {name} {state}, and goes to {rumor.errand.room.label()} {hours(rumor.errand)}."
