@@ -4,7 +4,8 @@ import ../comic/shot { shot_at }
 import ../rules/logbook { Stop }
 import ../rules/notebook { Lead }
 import ../rules/tower { Room, top_floor }
-import ../rules/week { Week, sight_in }
+import ../rules/week { Week }
+import ../rules/windows { sight_in }
 import ../words/messages { message }
 import ./facade
 import ./interior { draw_shot }

@@ -2,8 +2,12 @@
 import ./drama { News, Part, Plot }
 import ./gossip { describes, is_the_right_rumor, rumor_at, will_gossip }
 import ./logbook { Deed, Logbook, Sight, Stop }
-import ./people { Note, Occupant, Person, gives_away }
+import ./people { Note, Occupant, Person }
+import ./reading { all_read_on_time, has_read_only, nobody_forgot, pass_time }
 import ./tower { Column, Day, Minute, Room, day_after, shift_minutes, top_floor }
+import ./windows { sight_in }
+
+part week_questions
 
 pub type Move = drop(Column) | work(Deed) | go_home
 
@@ -51,10 +55,6 @@ spec fn was_written_at(note: Note, stop: Stop) -> Bool {
     and stop.room == note.room
     and stop.day == note.day
     and stop.minute == note.minute
-}
-
-spec fn has_read_only(occupant: Occupant, notes: [Note]) -> Bool {
-  if occupant.reading is some(reading) { notes.has(reading.note) } else { true }
 }
 
 pub fn Week.new(people: [Person]) -> Week {
@@ -261,168 +261,4 @@ fn Week.go_home(edit self) {
   since = @minute()
   pass_time(edit @occupants, @notes, @day, since, shift_minutes)
   if day_after(@day) is some(tomorrow) { @day = tomorrow } else { @is_over = true }
-}
-
-fn pass_time(edit occupants: [Occupant], notes: [Note], day: Day, since: Minute, now: Minute) {
-  claim nobody_forgot(old occupants, occupants)
-  claim all_read_on_time(old occupants, occupants, notes, day, since, now)
-
-  for edit occupant in occupants { glance_at_glass(edit occupant, notes, day, since, now) }
-}
-
-fn glance_at_glass(edit occupant: Occupant, notes: [Note], day: Day, since: Minute, now: Minute) {
-  claim occupant.person == (old occupant).person
-  claim if has_read_only(old occupant, notes) { has_read_only(occupant, notes) }
-  claim if (old occupant).reading is some(reading) { occupant.reading == reading }
-  claim if (old occupant).reading is none { read_only_between(occupant, day, since, now) }
-
-  claim if since < now {
-    every note in notes { not overlooks(occupant, note, day, now) }
-  }
-
-  claim if (old occupant).reading is none { took_first_chance(occupant, notes, day, since, now) }
-
-  for minute in since + 1..=now {
-    invariant if (old occupant).reading is none {
-      took_first_chance(occupant, notes, day, since, minute - 1)
-    }
-
-    spec earlier = occupant.reading
-    for at, note in notes {
-      invariant if earlier is not none { occupant.reading == earlier }
-      invariant if earlier is none and occupant.reading is some(reading) {
-        reading.minute == minute
-      }
-
-      invariant every seen in notes[..at] { not overlooks(occupant, seen, day, minute) }
-
-      occupant.notice(note, day, minute)
-    }
-  }
-}
-
-spec fn overlooks(occupant: Occupant, note: Note, day: Day, minute: Minute) -> Bool {
-  occupant.reading is none
-    and note.news.concerns(occupant.person.part)
-    and note.is_wet(day, minute)
-    and occupant.person.plan.room_at(minute) == note.room
-}
-
-spec fn nobody_forgot(before: [Occupant], after: [Occupant]) -> Bool {
-  after.size == before.size and every i in 0..after.size {
-    before[i].reading is none or after[i].reading == before[i].reading
-  }
-}
-
-spec fn all_read_on_time(
-  before: [Occupant],
-  after: [Occupant],
-  notes: [Note],
-  day: Day,
-  since: Minute,
-  now: Minute,
-) -> Bool {
-  opaque
-  after.size == before.size and every i in 0..after.size {
-    if before[i].reading is none {
-      read_only_between(after[i], day, since, now)
-        and took_first_chance(after[i], notes, day, since, now)
-    }
-  }
-}
-
-spec fn read_only_between(occupant: Occupant, day: Day, since: Minute, now: Minute) -> Bool {
-  reading = occupant.reading else return true
-  reading.note.day == day and since < reading.minute <= now
-}
-
-// Says that by each minute when they could have read a note, they had its news.
-spec fn took_first_chance(
-  occupant: Occupant,
-  notes: [Note],
-  day: Day,
-  since: Int,
-  now: Int,
-) -> Bool {
-  every note in notes {
-    every minute: Minute {
-      if note.day == day
-          and since < minute <= now
-          and is_there_to_read(occupant.person, note, minute) {
-        occupant.reading is some(reading)
-          and reading.note.news == note.news
-          and reading.minute <= minute
-      }
-    }
-  }
-}
-
-spec fn is_there_to_read(person: Person, note: Note, minute: Minute) -> Bool {
-  note.news.concerns(person.part)
-    and person.plan.room_at(minute) == note.room
-    and note.minute <= minute < note.minute + 15
-}
-
-// Says what's behind a window. Only the two people of one story ever share a room.
-pub fn sight_in(occupants: [Occupant], room: Room, day: Day, minute: Minute) -> Sight? {
-  claim match result {
-    some(sight) => sight.who < occupants.size and occupants[sight.who].room_at(day, minute) == room
-    none => every occupant in occupants { occupant.room_at(day, minute) != room }
-  }
-
-  // A window shows news just when the one person behind it is giving that news away.
-  spec is_alone = occupants.count(occupant => occupant.room_at(day, minute) == room) == 1
-  claim if result is some(sight) {
-    every news: News {
-      (sight.scene == :reveal(news))
-        == (is_alone and gives_away(occupants[sight.who], news, day, minute))
-    }
-  }
-
-  // A bystander's strip is how gossip tells them from the people in stories.
-  claim if result is some(sight) {
-    (sight.scene is :idle(_)) == (occupants[sight.who].person.part is :bystander(_))
-  }
-
-  who = try occupants.find_where(occupant => occupant.room_at(day, minute) == room)
-  has_company = occupants.count(occupant => occupant.room_at(day, minute) == room) > 1
-  if has_company and occupants[who].person.part.plot() is some(plot) {
-    return Sight { who, scene: :reunion(plot) }
-  }
-
-  Sight { who, scene: occupants[who].scene_alone(day, minute) }
-}
-
-pub fn Week.position_of(self, part: Part) -> Size {
-  @occupants.find_where(occupant => occupant.person.part == part) else panic("nobody plays that")
-}
-
-pub fn Week.who_plays(self, part: Part) -> read Occupant { @occupants[@position_of(part)] }
-
-pub fn Week.owner_of(self, desk: Room) -> read Occupant? {
-  @occupants.first_where(occupant => occupant.person.plan.desk == desk)
-}
-
-pub fn Week.is_delivered(self, news: News) -> Bool {
-  claim result == has_been_read(news, @occupants)
-
-  @occupants.any(occupant => occupant.reading?.note.news == news)
-}
-
-spec fn has_been_read(news: News, occupants: [Occupant]) -> Bool {
-  any occupant in occupants {
-    occupant.reading is some(reading) and reading.note.news == news
-  }
-}
-
-pub fn Week.ends_well(self, plot: Plot) -> Bool {
-  spec is_answered = not plot.is_long or has_been_read(:answer(plot), @occupants)
-  claim result == (has_been_read(:secret(plot), @occupants) and is_answered)
-
-  plot.news().all(news => @is_delivered(news))
-}
-
-pub fn Week.plots(self) -> List<Plot> {
-  parts = @occupants.map(occupant => occupant.person.part)
-  parts.filter(part => part is :keeper(_)).filter_map(part => part.plot())
 }
