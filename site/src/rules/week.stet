@@ -41,6 +41,8 @@ pub type Week {
   // This binds any method that's added later, such as an undo, as well as `play`.
   claim every method { keeps_the_past(old self, self) }
 
+// No day comes again, the log is never rewritten, nobody is swapped for someone with other plans,
+// and what's been read is never forgotten or replaced.
 spec fn keeps_the_past(before: Week, after: Week) -> Bool {
   Int(after.day) >= Int(before.day)
     and (after.is_over or not before.is_over)
@@ -83,11 +85,6 @@ pub fn Week.minute(self) -> Minute {
   @seat()?.minute else 0
 }
 
-// Says how far a day has got. Once the washer has gone home, it has run on until ten.
-spec fn time_on(day: Day, week: Week) -> Minute {
-  if week.day == day and not week.is_over { week.minute() } else { 60 }
-}
-
 pub fn Week.allows(self, move: Move) -> Bool {
   // Without this, a week that refused every move would meet the claims of `play`.
   claim match move {
@@ -125,83 +122,31 @@ spec fn can_be_done(deed: Deed, seat: Stop, log: Logbook) -> Bool {
   }
 }
 
+// Like every method, this also has to keep the past.
 pub fn Week.play(edit self, move: Move) {
-  spec makes_stop = old @allows(move) and move != :go_home
-  claim if not old @allows(move) { identical(self, old self) }
+  spec is_allowed = old @allows(move)
+  spec makes_stop = is_allowed and move != :go_home
+  claim if not is_allowed { identical(self, old self) }
 
   // A save is replayed at each visit, so a move that panicked would do so every time.
   claim never panics
 
-  // The log is never rewritten, and each deed adds just one stop to it.
   claim @log.stops.size == (old @log).stops.size + (if makes_stop { 1 } else { 0 })
-  claim @log.stops[..(old @log).stops.size] == (old @log).stops
-
-  // That stop is the one that was asked for, at the price that README.md lists.
   claim if makes_stop {
-    @seat() is some(stop) and carries_out(move, old @seat(), stop)
+    @day == old @day
+      and @seat() is some(stop)
+      and carries_out(move, old @seat(), stop)
+      and records_the_truth(stop, old self, self)
   }
 
-  // It records what is really behind its window at that minute.
-  claim if makes_stop {
-    @seat() is some(stop) and stop.sight == sight_in(@occupants, stop.room, @day, stop.minute)
-  }
+  claim if move == :work(:gossip) { is_only_hearsay(old self, self) }
+  claim if is_allowed and move == :go_home { ends_the_day(old self, self) }
+  claim if is_allowed { soap_was_read_on_time(old self, self) }
 
-  // Only gossip tells a rumor, and it's chosen by how things stand as its minute ends.
-  claim if makes_stop and @seat() is some(stop) {
-    if move == :work(:gossip) {
-      (old @seat())?.sight is some(teller)
-        and is_the_right_rumor(stop.rumor, stop.room, teller.who, @occupants, old @log)
-    } else {
-      stop.rumor is none
-    }
-  }
-
-  // Hearsay isn't witnessing, and it leaves nothing for anyone to read.
-  claim if move == :work(:gossip) {
-    @notes == old @notes
-      and (every news: News { @log.has_witnessed(news) == (old @log).has_witnessed(news) })
-      and every sight: Sight { @log.panels_read(sight) == (old @log).panels_read(sight) }
-  }
-
-  // Even the day's first stop takes time.
-  claim if makes_stop { @minute() >= old @minute() + 1 }
-
-  // Only going home ends a day. It leads to the next morning's roof, or on Friday to the end.
-  claim if makes_stop { @day == old @day }
-  claim if old @allows(move) and move == :go_home {
-    @seat() is none and @is_over == (old @day == :friday) and Int(@day) == min(Int(old @day) + 1, 4)
-  }
-
-  // News that's written in front of the person it concerns is never lost on them.
-  claim if makes_stop and move is :work(:write(news)) and @seat() is some(stop) {
-    every occupant in @occupants {
-      if news.concerns(occupant.person.part) and occupant.room_at(@day, stop.minute) == stop.room {
-        occupant.reading is not none
-      }
-    }
-  }
-
-  // No move swaps anyone for someone with other plans.
-  claim @occupants.size == (old @occupants).size
-  claim every i in 0..@occupants.size { @occupants[i].person == (old @occupants)[i].person }
-
-  // What's been read is never forgotten or replaced, so a mended story stays mended.
-  claim nobody_forgot(old @occupants, @occupants)
+  // This follows from keeping the past. It stays because it's the promise that a player relies on,
+  // and it would catch a change to `ends_well` that let a story come undone.
   claim every plot: Plot {
     if old @ends_well(plot) { @ends_well(plot) }
-  }
-
-  // A reader who walks in on wet soap reads it at once, wherever the washer is by then. Nobody
-  // reads anything outside the minutes that this move takes.
-  claim if old @allows(move) {
-    all_read_on_time(
-      old @occupants,
-      @occupants,
-      @notes,
-      old @day,
-      old @minute(),
-      time_on(old @day, self),
-    )
   }
 
   if not @allows(move) { return }
@@ -216,6 +161,7 @@ pub fn Week.play(edit self, move: Move) {
   }
 }
 
+// The stop is the one that was asked for, at the price that README.md lists.
 spec fn carries_out(move: Move, from: Stop?, stop: Stop) -> Bool {
   seat = from
     else return move == :drop(stop.room.column)
@@ -230,6 +176,48 @@ spec fn carries_out(move: Move, from: Stop?, stop: Stop) -> Bool {
     :tap | :gossip => floors_down == 0 and minutes == 1
     :write(_) => floors_down == 0 and minutes == 3
   }
+}
+
+// A stop has what is really behind its window at that minute. Only gossip has a rumor, which is
+// chosen by how things stand as its minute ends.
+spec fn records_the_truth(stop: Stop, before: Week, after: Week) -> Bool {
+  stop.sight == sight_in(after.occupants, stop.room, after.day, stop.minute)
+    and if stop.deed == :gossip {
+      before.seat()?.sight is some(teller)
+        and is_the_right_rumor(stop.rumor, stop.room, teller.who, after.occupants, before.log)
+    } else {
+      stop.rumor is none
+    }
+}
+
+// Hearsay isn't witnessing, and it leaves nothing for anyone to read.
+spec fn is_only_hearsay(before: Week, after: Week) -> Bool {
+  after.notes == before.notes
+    and (every news: News {
+      after.log.has_witnessed(news) == before.log.has_witnessed(news)
+    })
+    and every sight: Sight {
+      after.log.panels_read(sight) == before.log.panels_read(sight)
+    }
+}
+
+// Going home leads to the next morning's roof, or on Friday to the end.
+spec fn ends_the_day(before: Week, after: Week) -> Bool {
+  after.seat() is none
+    and after.is_over == (before.day == :friday)
+    and Int(after.day) == min(Int(before.day) + 1, 4)
+}
+
+// A reader who is in a room with wet soap reads it at once, wherever the washer is by then. Nobody
+// reads anything outside the minutes that the move took.
+spec fn soap_was_read_on_time(before: Week, after: Week) -> Bool {
+  (day, since) = (before.day, before.minute())
+  all_read_on_time(before.occupants, after.occupants, after.notes, day, since, time_on(day, after))
+}
+
+// Says how far a day has got. Once the washer has gone home, it has run on until ten.
+spec fn time_on(day: Day, week: Week) -> Minute {
+  if week.day == day and not week.is_over { week.minute() } else { 60 }
 }
 
 fn Week.stop_at(edit self, room: Room, deed: Deed) {
