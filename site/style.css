@@ -52,7 +52,10 @@ aside section { display: grid; gap: 0.6rem }
 
 /* Buttons */
 
-.controls, .choices { display: grid; grid-auto-flow: column; grid-auto-columns: 1fr; gap: 0.5rem }
+.choices { display: grid; grid-auto-flow: column; grid-auto-columns: 1fr; gap: 0.5rem }
+
+/* Go home has the longest words. */
+.controls { display: grid; grid-template-columns: repeat(4, 1fr) 1.35fr; gap: 0.3rem }
 
 .controls button, .choices button, button.inked {
   display: grid;
@@ -78,14 +81,19 @@ aside section { display: grid; gap: 0.6rem }
 }
 
 .choices span { font-size: 1.4rem }
-
-/* Go home has the longest words. On a narrow stage, five buttons have no room for their icons. */
-.controls { grid-template-columns: repeat(4, 1fr) 1.35fr; gap: 0.3rem }
 .controls button { padding-inline: 0.1rem; white-space: normal }
 
+/* On a narrow stage, five buttons have no room for their icons. */
 @media (width < 75rem) { .controls svg { display: none } }
 
-/* What lies over the canvas during a descent */
+/* A descent has four layouts. The first is here, and the others are at the end of this file.
+
+   Overlaid   On a large screen, the clock, the strip, the line and the buttons lie over the canvas.
+   Stacked    On a smaller one they're above and below it, and the page scrolls to the notebook.
+   Tall       As Stacked, but the notebook has room to scroll by itself.
+   Sideways   The strip is on the left of the canvas, and the notebook on its right. */
+
+/* Overlaid */
 
 .clock, .dock, .strip {
   position: absolute;
@@ -269,17 +277,26 @@ button.story {
   .chapters section { width: 8.5rem }
 }
 
-/* On a small or short screen nothing lies over the canvas, as views/stage.stet knows. The stage's
-   height is fixed, so a long sentence takes its room from the canvas, and the buttons keep still.
-   It's never taller than the screen below the header, and its words shrink if it's very narrow. */
+/* Stacked, which Tall and Sideways build on. The stage's height is fixed, so a long sentence takes
+   its room from the canvas, and the buttons keep still. Its words shrink if it's very narrow. */
 
 @media (width < 64rem) or (height < 35rem) {
   .descent .stage {
+    /* The canvas and the panels keep their shapes, so their heights go by the screen's width. */
+    --canvas-height: 60vw;
+    --panel-height: 20vw;
+    /* This is the clock, the strip's heading and padding, the line and the buttons. */
+    --words-height: 13.5rem;
+    --wanted-height: calc(var(--canvas-height) + var(--panel-height) + var(--words-height));
+    /* Some of the screen is left for the notebook, unless that would squeeze the stage. */
+    --fair-height: max(72svh, 30rem);
+    /* This is a button, the header's padding and its border. */
     --header-height: calc(var(--control-height) + 0.4rem + 2px);
+
     container-type: inline-size;
     display: grid;
     grid-template: "clock" "picture" minmax(0, 1fr) "strip" "line" "controls" / minmax(0, 1fr);
-    height: min(80vw + 13.5rem, max(72svh, 30rem), 100svh - var(--header-height));
+    height: min(var(--wanted-height), var(--fair-height), 100svh - var(--header-height));
   }
 
   .picture { grid-area: picture }
@@ -304,8 +321,12 @@ button.story {
   }
 
   .strip {
+    /* On a short screen, the panels give way to the canvas. They're at their smallest if it's 31rem
+       high, and grow with it to their largest at 34rem. */
+    --widest-panel: clamp(7rem, 7rem + (100svh - 31rem), 10rem);
+
     grid-area: strip;
-    grid-template-columns: repeat(3, minmax(0, clamp(7rem, 100svh - 24rem, 10rem)));
+    grid-template-columns: repeat(3, minmax(0, var(--widest-panel)));
     place-content: center;
     gap: 0.3rem 0.6rem;
     padding-top: 0.3rem;
@@ -321,59 +342,70 @@ button.story {
   .controls { grid-area: controls; padding: 0 0.4rem 0.85rem }
   .controls button { font-size: min(0.85rem, 4cqi); white-space: nowrap }
   .controls button small { font-size: min(0.75rem, 3.5cqi) }
+}
 
-  /* If there's room for the notebook, it scrolls by itself, so the stage stays in sight. */
-  @media (height >= 44rem) {
-    .game.descent {
-      display: grid;
-      grid-template: "header" "stage" "side" minmax(0, 1fr) / minmax(0, 1fr);
-      height: 100dvh;
-    }
+/* Tall */
+
+@media (width < 64rem) and (height >= 44rem) {
+  .game.descent {
+    display: grid;
+    grid-template: "header" "stage" "side" minmax(0, 1fr) / minmax(0, 1fr);
+    height: 100dvh;
+  }
+}
+
+/* Sideways, for a phone or a tablet on its side, for a wide screen that's too short for Overlaid,
+   and for a narrower one that's too short for Stacked. */
+
+@media (35rem <= width < 64rem) and (orientation: landscape),
+       (width >= 64rem) and (height < 35rem),
+       (width >= 33rem) and (height < 30rem) {
+  .game.descent {
+    display: grid;
+    grid-template: "stage header" "stage side" minmax(0, 1fr) / minmax(0, 1fr) clamp(14rem, 32vw, 23rem);
+    height: 100dvh;
   }
 
-  /* Sideways, the strip and the notebook go on either side of the window. So they do on a
-     narrower screen, if it's too short to stack them. */
-  @media (orientation: landscape) and (width >= 35rem), (width >= 33rem) and (height < 30rem) {
-    .game.descent {
-      display: grid;
-      grid-template: "stage header" "stage side" minmax(0, 1fr) / minmax(0, 1fr) clamp(14rem, 32vw, 23rem);
-      height: 100dvh;
-    }
+  .descent .stage {
+    /* Three panels have to fit in the screen's height, less 9.25rem for the clock, the buttons, the
+       heading and the gaps. At 8 by 5, each is 0.53 of that wide, and the strip adds 1.2rem of
+       padding. So this is 0.53 * (100dvh - 9.25rem) + 1.2rem, rounded. */
+    --widest-strip: calc(53dvh - 3.7rem);
 
-    /* The strip is no wider than will let three panels fit between the clock and the buttons. */
-    .descent .stage {
-      grid-template:
-        "clock clock"
-        "strip picture" minmax(0, 1fr)
-        "strip line"
-        "controls controls"
-        / min(32%, 53dvh - 3.7rem) minmax(0, 1fr);
-      height: auto;
-      border-right: var(--outline);
-      border-bottom: 0;
-    }
-
-    .clock { padding-block: 0.25rem 0.35rem }
-
-    .strip {
-      grid-template-columns: minmax(0, 1fr);
-      gap: 0.4rem;
-      padding: 0 0.6rem 0.3rem;
-      border-top: 0;
-
-      h3 { margin-inline: -0.5rem; font-size: min(0.8rem, 3.6cqi); white-space: nowrap }
-    }
-
-    .dock p { padding-inline: 0.4rem; font-size: min(0.85rem, 4cqi) }
-    .controls { padding: 0.3rem 0.5rem 0.5rem }
-    .controls button { padding-block: 0.15rem }
-
-    @media (width < 60rem) {
-      .descent > header { padding-inline: 0.6rem 0 }
-      .descent h1 { font-size: 0.95rem }
-      .descent .entries > li { flex-wrap: wrap; row-gap: 0.3rem }
-      .descent .leads li > div { flex: 1 6.5rem }
-      .descent .news q { flex-basis: 100%; order: -1 }
-    }
+    grid-template:
+      "clock clock"
+      "strip picture" minmax(0, 1fr)
+      "strip line"
+      "controls controls"
+      / min(32%, var(--widest-strip)) minmax(0, 1fr);
+    height: auto;
+    border-right: var(--outline);
+    border-bottom: 0;
   }
+
+  .clock { padding-block: 0.25rem 0.35rem }
+
+  .strip {
+    grid-template-columns: minmax(0, 1fr);
+    gap: 0.4rem;
+    padding: 0 0.6rem 0.3rem;
+    border-top: 0;
+
+    h3 { margin-inline: -0.5rem; font-size: min(0.8rem, 3.6cqi); white-space: nowrap }
+  }
+
+  .dock p { padding-inline: 0.4rem; font-size: min(0.85rem, 4cqi) }
+  .controls { padding: 0.3rem 0.5rem 0.5rem }
+  .controls button { padding-block: 0.15rem }
+}
+
+/* Sideways on a narrow screen, where the title and the notebook have a thin column. */
+
+@media (35rem <= width < 60rem) and (orientation: landscape),
+       (33rem <= width < 60rem) and (height < 30rem) {
+  .descent > header { padding-inline: 0.6rem 0 }
+  .descent h1 { font-size: 0.95rem }
+  .descent .entries > li { flex-wrap: wrap; row-gap: 0.3rem }
+  .descent .leads li > div { flex: 1 6.5rem }
+  .descent .news q { flex-basis: 100%; order: -1 }
 }
