@@ -95,6 +95,10 @@ aside section { display: grid; gap: 0.6rem }
 
 /* Overlaid */
 
+/* The strip has this share of the canvas's width. views/painting.stet reads it, and keeps the
+   washer's window clear of that part. */
+.stage { --strip-share: 0.25 }
+
 .clock, .dock, .strip {
   position: absolute;
   border: var(--outline);
@@ -119,7 +123,7 @@ aside section { display: grid; gap: 0.6rem }
 }
 
 .dock {
-  inset: auto 1rem 1rem calc(25% + 1rem);
+  inset: auto 1rem 1rem calc(100% * var(--strip-share) + 1rem);
   display: grid;
   gap: 0.6rem;
   max-width: 42rem;
@@ -141,7 +145,7 @@ aside section { display: grid; gap: 0.6rem }
   left: 1rem;
   display: grid;
   gap: 0.7rem;
-  width: min(25% - 1rem, 42dvh);
+  width: min(100% * var(--strip-share) - 1rem, 42dvh);
   padding: 0.5rem 0.75rem 0.8rem;
   translate: 0 -50%;
   rotate: -1.2deg;
@@ -281,6 +285,8 @@ button.story {
    its room from the canvas, and the buttons keep still. Its words shrink if it's very narrow. */
 
 @media (width < 64rem) or (height < 35rem) {
+  .stage { --strip-share: 0 }
+
   .descent .stage {
     /* The canvas and the panels keep their shapes, so their heights go by the screen's width. */
     --canvas-height: 60vw;

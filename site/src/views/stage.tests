@@ -278,6 +278,17 @@ test "one click of a mouse on a pin drops down its column, even just after a tou
   expect tab.is_visible("Tuesday 9:02") and tab.name_of(css("#tower")).starts_with("Window 12D.")
 }
 
+test "a finger still only aims if a mouse is pressed while it's down" {
+  tab = open_game([], has_touch: true)
+  wait(3s)
+  (x, y) = middle_of_window(tab, 7, :b)
+  tab.finger_down(css("#tower"), x, y)
+  tab.point_at(css("#tower"), 20.0, 300.0)
+  tab.pointer_down()
+  tab.finger_up()
+  expect tab.is_visible("Monday morning") and tab.texts(css(".choices .next span")) == ["B"]
+}
+
 test "on Friday a finger zooms in on a window, and out again" {
   tab = open_game(two_secrets + rest_of_week(4), has_touch: true)
   wait(3s)
