@@ -10,9 +10,9 @@ import ./rules/week { Move, Week }
 import ./sound
 
 // In this tower, most columns have some news that can be delivered on the day that it's seen.
-const first_tower = 566
+const default_tower = 566
 
-pub data Saved { tower: TowerNumber = first_tower, moves: List<Move> = [] }
+pub data Saved { tower: TowerNumber = default_tower, moves: List<Move> = [] }
 Saved is Json
 
 live saved = storage.slot("week", Saved {})

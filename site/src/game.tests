@@ -14,7 +14,7 @@ test "a reload neither loses the day nor gives any of it back" {
 }
 
 // This is written out as a browser holds it, since the other tests encode with today's code.
-const old_save = """
+const save_without_gossip = """
   \{"tower": 999, "moves": [
     \{"drop": "a"}, \{"work": "lower"}, \{"work": "lower"}, \{"work": "lower"},
     \{"work": "linger"}, \{"work": "linger"}, \{"work": "linger"}, "go_home",
@@ -23,17 +23,17 @@ const old_save = """
   ]}
   """
 
-test "a week that the first version saved opens at the same window, among the same people" {
+test "a save that's written out by hand opens at its window, among its own people" {
   tab = open_game([])
-  store_save_text(tab, old_save)
+  store_save_text(tab, save_without_gossip)
   tab.reload()
   expect tab.is_visible("Tuesday 9:08") and tab.is_visible("Amal in 11E")
   expect tab.is_visible("Amal has read it, and this story will end well!")
 }
 
-test "the rest of a week that the first version saved can have gossip" {
+test "a saved week that has no gossip can go on to have some" {
   tab = open_game([])
-  store_save_text(tab, old_save)
+  store_save_text(tab, save_without_gossip)
   tab.reload()
   click_all(tab, ["Lower", "Linger", "Linger", "Gossip"])
   tab.reload()
@@ -48,7 +48,7 @@ const save_with_gossip = """
   ]}
   """
 
-test "a week that was saved when a tap still wiped out gossip gets it back" {
+test "a saved week keeps its gossip, though its person was tapped afterward" {
   tab = open_game([])
   store_save_text(tab, save_with_gossip)
   tab.reload()
@@ -74,14 +74,14 @@ test "a save that can't be read gives a new week, and the player is told why" {
 test "the page says so just when it can't resume the saved week, and keeps a copy of that" {
   set_time_limit(120s)
   damaged = each(
-    old_save.first_bytes(60),
-    old_save.replace("999", "1000"),
-    old_save.replace("tap", "wave"),
-    old_save.replace("birthday", "wedding"),
+    save_without_gossip.first_bytes(60),
+    save_without_gossip.replace("999", "1000"),
+    save_without_gossip.replace("tap", "wave"),
+    save_without_gossip.replace("birthday", "wedding"),
   )
   tab = open_game([])
   expect tab.texts(role(:alert)).is_empty()
-  store_save_text(tab, old_save)
+  store_save_text(tab, save_without_gossip)
   expect tab.texts(role(:alert)).is_empty()
   store_save_text(tab, damaged)
   tab.reload()

@@ -1,4 +1,4 @@
-// Weeks of gossip in the first tower, as the page shows them.
+// Weeks of gossip in tower 566, as the page shows them.
 import test_tabs { BrowserTab, css, role }
 import ./playing { at_lou, go_home, lingers, lowers, open_game, press_all, rumor_of_uri }
 import ./rules/week { Move }

@@ -7,7 +7,7 @@ import ./paint/pins { pins_of }
 import ./rules/casting { TowerNumber, cast }
 import ./rules/logbook { Deed }
 import ./rules/notebook { Whereabouts, carried_news, is_marked, leads }
-import ./rules/stories { stories_of }
+import ./rules/stories { Outcome, stories_of }
 import ./rules/tower { Column }
 import ./rules/week { Move, Week }
 import ./words/narration { about_rumor, hours, narrate, recap, when_there }
@@ -285,8 +285,21 @@ test "an entry has the words and whisper that were told of its person, for as lo
   expect unseen >= 10 and seen >= 10 and tapped >= 10 and outdated >= 10
 }
 
-// If this or the next fingerprint changes, so do the weeks that players have saved.
-test "weeks without gossip have the stops, readings, leads and outcomes that they always had" {
+// The fingerprints have their own word for each outcome, so that renaming one leaves them alone.
+table fingerprinted(outcome: Outcome) -> Str {
+  :mended        => "mended"
+  :half_mended   => "half_mended"
+  :written       => "written"
+  :never_written => "undelivered"
+  :glimpsed      => "glimpsed"
+  :heard_of      => "heard_of"
+  :missed        => "missed"
+}
+
+// If this or the next fingerprint changes, then some week plays out or is shown differently. That
+// may be only a word or a mark, and says nothing of whether saves still open. rules/casting.tests
+// and game.tests check that.
+test "weeks without gossip have the stops, readings, leads and outcomes that were recorded" {
   set_time_limit(120s)
   var hash = sha256.Sha256()
   for number in 1..=100 {
@@ -307,7 +320,7 @@ test "weeks without gossip have the stops, readings, leads and outcomes that the
       }
 
       if week.is_over {
-        hash.add(stories_of(week).map(story => story.outcome.name).join(" "))
+        hash.add(stories_of(week).map(story => fingerprinted(story.outcome)).join(" "))
       }
     })
   }
@@ -315,7 +328,7 @@ test "weeks without gossip have the stops, readings, leads and outcomes that the
   expect codec.hex(hash.digest()[..8]) == "8bcd079a6a22d01f"
 }
 
-test "weeks with gossip have the rumors, leads, pins and outcomes that they always had" {
+test "weeks with gossip have the rumors, leads, pins and outcomes that were recorded" {
   set_time_limit(120s)
   var hash = sha256.Sha256()
   for number in 1..=100 {
@@ -335,7 +348,7 @@ test "weeks with gossip have the rumors, leads, pins and outcomes that they alwa
       }
 
       if week.is_over {
-        hash.add(stories_of(week).map(story => story.outcome.name).join(" "))
+        hash.add(stories_of(week).map(story => fingerprinted(story.outcome)).join(" "))
       }
     }, gossips: true)
   }

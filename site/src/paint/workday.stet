@@ -9,7 +9,7 @@ import ../rules/windows { sight_in }
 import ../words/messages { message }
 import ./facade
 import ./interior { draw_shot }
-import ./layout { is_in_view, pane, window_left, window_top }
+import ./layout { pane, window_left, window_top }
 import ./motion { Motion }
 import ./pen { Area, Pen, gold }
 import ./pins { draw_pin, pins_of }

@@ -36,7 +36,7 @@ pub fn carried_news(week: Week) -> List<Witnessed> {
 }
 
 // A diary or a rumor gives an errand's hours, and only a diary gives a desk.
-pub type Presence = during(Errand) | otherwise | seen_at(Minute)
+pub type Presence = during(Errand) | at_desk | seen_at(Minute)
 
 pub data Whereabouts { room: Room, presence: Presence }
 
@@ -183,7 +183,7 @@ fn last_seen(who: Size, occupant: Occupant, stops: [Stop]) -> Sighting? {
 }
 
 fn from_diary(plan: Plan) -> List<Whereabouts> {
-  desk = Whereabouts { room: plan.desk, presence: :otherwise }
+  desk = Whereabouts { room: plan.desk, presence: :at_desk }
   errand = plan.errand else return [desk]
   [Whereabouts { room: errand.room, presence: :during(errand) }, desk]
 }
@@ -208,6 +208,6 @@ fn Lead.end_of_hours(self, place: Whereabouts) -> Minute {
   match place.presence {
     :during(errand) => errand.until
     :seen_at(_) if @rumor is some(rumor) and rumor.errand.room == place.room => rumor.errand.until
-    :seen_at(_) | :otherwise => shift_minutes
+    :seen_at(_) | :at_desk => shift_minutes
   }
 }

@@ -62,8 +62,8 @@ test "a place is marked if it's below the seat, and can be reached before the er
   lead = lead_with([
     Whereabouts { room: errand.room, presence: :during(errand) },
     Whereabouts { room: errand.room, presence: :during(Errand { ..errand, until: 10 }) },
-    Whereabouts { room: room(12, :a), presence: :otherwise },
-    Whereabouts { room: room(3, :b), presence: :otherwise },
+    Whereabouts { room: room(12, :a), presence: :at_desk },
+    Whereabouts { room: room(3, :b), presence: :at_desk },
   ])
   expect marks(lead) == [true, false, false, false]
 }

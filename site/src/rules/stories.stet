@@ -5,9 +5,9 @@ import ./people { Errand, Plan }
 import ./tower { Room }
 import ./week { Week }
 
-// A secret that nobody has read is `written` if it was ever in the soap, and `undelivered` if it
-// was only witnessed.
-pub type Outcome = mended | half_mended | written | undelivered | glimpsed | heard_of | missed
+// A secret that nobody has read is `written` if it was ever in the soap, and `never_written` if
+// it was only witnessed.
+pub type Outcome = mended | half_mended | written | never_written | glimpsed | heard_of | missed
 
 pub data Chapter { errand: Errand, sight: Sight }
 
@@ -21,7 +21,7 @@ pub fn stories_of(week: Week) -> List<Story> {
 
   // "Never told" is said of a secret that was witnessed and never written, and of no other.
   claim every story in result {
-    (story.outcome == :undelivered)
+    (story.outcome == :never_written)
       == (week.log.has_witnessed(:secret(story.plot)) and not wrote_secret(week, story.plot))
   }
 
@@ -58,7 +58,7 @@ fn outcome_of(week: Week, plot: Plot) -> Outcome {
   if week.ends_well(plot) { return :mended }
   if week.is_delivered(:secret(plot)) { return :half_mended }
   if week.notes.any(note => note.news == :secret(plot)) { return :written }
-  if week.log.has_witnessed(:secret(plot)) { return :undelivered }
+  if week.log.has_witnessed(:secret(plot)) { return :never_written }
   seen = week.log.stops.filter_map(stop => stop.sight)
   if seen.any(sight => week.occupants[sight.who].person.part.plot() == plot) {
     :glimpsed

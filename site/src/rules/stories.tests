@@ -8,7 +8,7 @@ test "a story's outcome follows how far its news got" {
   week.play(:drop(:b))
   expect outcomes(week) == [:missed, :glimpsed]
   work(edit week, [:linger, :linger])
-  expect outcomes(week) == [:missed, :undelivered]
+  expect outcomes(week) == [:missed, :never_written]
   work(edit week, [:lower, :write(:secret(:friends))])
   expect outcomes(week) == [:missed, :half_mended]
 

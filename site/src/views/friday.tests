@@ -44,7 +44,7 @@ fn verdicts_on_cat_and_ring(tab: BrowserTab) -> List<Text> {
   [verdicts[2], verdicts[5]]
 }
 
-test "a secret that was written too late isn't called untold" {
+test "a secret that was written too late is said never to have arrived" {
   expect open_game(too_late).is_visible("Monday 9:37")
   tab = open_game(too_late + rest_of_week(4))
   expect verdicts_on_cat_and_ring(tab) == ["Written, but never arrived", "You knew, but never told"]

@@ -16,13 +16,13 @@ pub table title(plot: Plot) -> Str {
 }
 
 pub table verdict(outcome: Outcome) -> Str {
-  :mended      => "Mended"
-  :half_mended => "One message short"
-  :written     => "Written, but never arrived"
-  :undelivered => "You knew, but never told"
-  :glimpsed    => "Only glimpsed"
-  :heard_of    => "Only heard of"
-  :missed      => "Missed entirely"
+  :mended        => "Mended"
+  :half_mended   => "One message short"
+  :written       => "Written, but never arrived"
+  :never_written => "You knew, but never told"
+  :glimpsed      => "Only glimpsed"
+  :heard_of      => "Only heard of"
+  :missed        => "Missed entirely"
 }
 
 pub table chapter_title(scene: Scene) -> Str {

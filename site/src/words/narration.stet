@@ -12,7 +12,7 @@ pub fn hours(errand: Errand) -> Text { "{clock_time(errand.from)}–{clock_time(
 pub fn when_there(presence: Presence) -> Text {
   match presence {
     :during(errand) => hours(errand)
-    :otherwise => "desk"
+    :at_desk => "desk"
     :seen_at(minute) => "seen {clock_time(minute)}"
   }
 }
