@@ -6,6 +6,13 @@ import ../rules/week { Move }
 
 with test_tabs
 
+test "the keys in README.md mend a first story" {
+  tab = open_game([])
+  press_all(tab, "d down l l down down down down 1")
+  expect tab.texts(role(:status)) == ["Uri has read it, and this story will end well!"]
+  expect tab.is_visible("Monday 9:19")
+}
+
 test "a story can be mended with the keyboard alone" {
   tab = open_game([])
   press_all(tab, "1 d down l l up a down down down down t 1")
